@@ -1,0 +1,23 @@
+# Notes
+
+## Open questions
+- **Which rate?** The spec names none. Skipping two labels a minute is 29.97 fps, so frames run from
+  00 to 29. Hours run from 00 to 23, as in SMPTE timecode.
+- **Where is frame 0?** It's at 00:00:00;00. If a player counts from a timeline that starts at
+  01:00:00;00, it needs 107892 less than the number that's printed.
+- **What does a marker list look like?** The spec names no format, so it's plain text, with a
+  timecode and a name on each line. No editing program's own export is read.
+- **Does a skipped label in the list snap too?** The spec only snaps what's typed. In the list it's
+  refused, since it suggests non-drop timecodes, which would put the other markers on wrong frames.
+
+## Rules that must always hold
+1. A frame number turned into its label and back is the same frame.
+2. Labels rise with frame numbers, and the only ones left out are the first two of each minute that
+   isn't a tenth minute.
+3. A typed label that's skipped lands on the next label that exists. Any other stays where it is.
+4. Digits are read from the right as frames, seconds, minutes and hours, and a field that's out of
+   range is refused and never carried.
+5. When I type a timecode and press Enter, I land on that frame, or nowhere if it's refused. A marker
+   that only looks like it never takes the jump.
+6. The number that's printed is the frame of the row that I chose. If I cancel, nothing is printed.
+7. Every marker that matches what I typed is listed once, with the characters that matched lit.
