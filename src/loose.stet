@@ -1,7 +1,7 @@
 // Reads a timecode as an editor types it: loose digits such as 10203, or fields such as 1:2:3.
 import ./timecode { Frames, Hours, Label, Minutes, Seconds, as_number }
 
-const separators = ascii_set(":;.")
+pub const separators = ascii_set(":;.")
 const field_count = 4
 const digits_per_field = 2
 

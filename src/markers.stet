@@ -1,0 +1,51 @@
+// A timeline's marker list, which has a line such as `00:01:02;03 Opening titles` for each marker.
+import ./loose
+import ./timecode { FrameNumber, Label }
+
+const byte_order_mark = "\u{feff}"
+const blank = ascii_set(" \t")
+
+// The name may be empty.
+pub data Marker { frame: FrameNumber, name: Text }
+
+pub type Problem = no_timecode | out_of_range(loose.Refusal) | skipped(Label)
+
+pub data BadLine { line_number: Int, problem: Problem }
+
+pub fn Problem.message(self) -> Text {
+  match self {
+    :no_timecode => "a marker has to begin with a timecode such as 00:01:02;03"
+    :out_of_range(refusal) => refusal.message
+    :skipped(label) => "drop-frame skips {label}, so this list may be at another rate"
+  }
+}
+
+// Returns the markers in timeline order. Fails at the first line that's wrong.
+pub fn parse(text: Str) -> List<Marker> {
+  var markers = List<Marker>()
+  for index, untrimmed in text.trim_prefix(byte_order_mark).lines() {
+    line = untrimmed.trim()
+    if line.is_empty() or line.starts_with("#") { continue }
+    marker = parse_line(line) catch problem { fail BadLine { line_number: index + 1, problem } }
+    markers.push(marker)
+  }
+
+  markers.sort_by_int(marker => marker.frame)
+  markers
+}
+
+fn parse_line(line: Str) -> Marker {
+  timecode_end = line.find_in(blank) else line.size
+  written = line[..timecode_end]
+  if not is_full_timecode(written) { fail Problem.no_timecode }
+
+  label = loose.read_label(written) catch refusal { fail Problem.out_of_range(refusal) }
+  if label.is_skipped() { fail Problem.skipped(label) }
+  Marker { frame: label.frame_number(), name: line[timecode_end..].trim() }
+}
+
+// Loose digits aren't enough here, or a list of frame numbers would be misread as timecodes.
+fn is_full_timecode(text: Str) -> Bool {
+  fields = text.split_in(loose.separators).list()
+  loose.is_timecode(text) and fields.map(field => field.size) == [2, 2, 2, 2]
+}

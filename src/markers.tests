@@ -1,0 +1,44 @@
+fn problem_in(text: Str) -> Text {
+  _ = parse(text) catch bad { return "{bad.line_number}: {bad.problem.message()}" }
+  "none"
+}
+
+test "markers are put in timeline order, and those on one frame keep their order" {
+  expect parse("00:10:00;00 Late\n00:01:00;02 Zoom\n00:01:00;02 Audio\n") == [
+    Marker { frame: 1800, name: "Zoom" },
+    Marker { frame: 1800, name: "Audio" },
+    Marker { frame: 17_982, name: "Late" },
+  ]
+}
+
+test "comments, blank lines, tabs, colons and a Windows file are all accepted" {
+  expect parse("\u{feff}# Reel 1\r\n\r\n  00:00:01:00\t Café  #2 \r\n")
+    == [Marker { frame: 30, name: "Café  #2" }]
+}
+
+test "a marker needs no name, and a list needs no markers" {
+  expect parse("00:00:00;05") == [Marker { frame: 5, name: "" }]
+  expect parse("").is_empty()
+}
+
+test "a line without a full timecode is refused" {
+  line = each("Intro", "1800 Intro", "00010203 Intro", "1:02:03 Intro", "00:01:02;03Intro", "é")
+  expect parse("\n{line}") fails BadLine { line_number: 2, problem: :no_timecode }
+}
+
+test "a timecode that doesn't exist is refused, with its line" {
+  expect problem_in("00:00:00;00 A\n00:00:00;30 B") == "2: frames only go up to 29"
+  expect problem_in("24:00:00;00 A") == "1: hours only go up to 23"
+  expect problem_in("00:01:00;01 A")
+    == "1: drop-frame skips 00:01:00;01, so this list may be at another rate"
+}
+
+test "a marker is read at the frame that its label was written for" (frames: List<FrameNumber>) {
+  text = frames.map(frame => "{timecode.label_of(frame)} At {frame}\n").join("")
+  expect parse(text) == frames.sorted().map(frame => Marker { frame, name: "At {frame}" })
+}
+
+test "no text makes the parser panic" (text: Text) {
+  _ = problem_in(text)
+  _ = problem_in("00:00:00;00{text}")
+}
