@@ -1,0 +1,59 @@
+// Ranks markers by what's typed, and says which of their characters matched.
+import unicode
+import extra/fuzzy
+import ./markers { Marker }
+import ./timecode { FrameNumber, label_of }
+
+// Where each of a label's eight digits is in its text, 00:00:00;00.
+const digit_offsets: [Size; 8] = [0, 1, 3, 4, 6, 7, 9, 10]
+
+// The lists hold the byte offsets of the characters that matched.
+pub data Match { marker: Marker, lit_in_label: List<Size> = [], lit_in_name: List<Size> = [] }
+
+// Returns the markers whose names match, with the best first. Ties go to the shorter name.
+pub fn by_name(markers: [Marker], typed: Str) -> List<Match> {
+  // A capital would make the query match case, and Caps Lock shouldn't hide a marker.
+  query = fuzzy.query(unicode.lower_simple(typed))
+  names = markers.map(marker => copy marker.name)
+  query.best_match_indexes(names, names.size)
+    .map(index => Match { marker: markers[index], lit_in_name: query.match_offsets(names[index]) })
+}
+
+// Returns the markers that have these digits in order, in their timecodes or in their names, with
+// the best first. Ties keep their order.
+pub fn by_digits(markers: [Marker], digits: Str) -> List<Match> {
+  query = fuzzy.query(digits)
+  var scored = List<(Int, Match)>()
+  for marker in markers {
+    shown = label_digits(marker.frame)
+    score =
+      [query.score(shown), query.score(marker.name)].filter_map(each => each).max() else continue
+
+    lit_in_label = query.match_offsets(shown).map(position => digit_offsets[position])
+    scored.push(
+      (score, Match { marker, lit_in_label, lit_in_name: query.match_offsets(marker.name) })
+    )
+  }
+
+  scored.sort_by_int(entry => -entry.0)
+  scored.map(entry => entry.1)
+}
+
+// The match for a marker that's at the typed timecode. Its digits are lit from the right, apart
+// from one that snapping has changed.
+pub fn exact(marker: Marker, digits: Str) -> Match {
+  shown = label_digits(marker.frame)
+  typed = digits.last_bytes(shown.size).pad_start(shown.size)
+  var lit_in_label = List<Size>()
+  for position, offset in digit_offsets {
+    if typed[position] == shown[position] { lit_in_label.push(offset) }
+  }
+
+  Match { marker, lit_in_label }
+}
+
+// With its separators left out, a run of typed digits scores as a run across fields too.
+fn label_digits(frame: FrameNumber) -> Text {
+  label = "{label_of(frame)}"
+  digit_offsets.map(offset => label[offset..offset + 1]).join("")
+}
