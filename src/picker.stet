@@ -1,0 +1,87 @@
+// The picker's state: what's typed, the rows that it brings up, and which one is selected.
+import unicode
+import ./loose { Refusal }
+import ./markers { Marker }
+import ./search { Match }
+import ./timecode { FrameNumber, Label }
+
+// What the typed text was taken to mean. The label may be one that's skipped.
+pub type Reading = name | timecode(Label) | refused(Refusal)
+
+pub type Row =
+  | marker(Match)
+  // A typed timecode that has no marker.
+  | frame(FrameNumber)
+  // A refusal has a row so that it's selected, and Enter can't land on a marker that looks similar.
+  | refused(Refusal)
+
+pub fn Row.destination(self) -> FrameNumber? {
+  match self {
+    :marker(found) => found.marker.frame
+    :frame(frame) => frame
+    :refused(_) => none
+  }
+}
+
+pub type Picker {
+  pub readonly markers: List<Marker>,
+  pub readonly typed: Text = "",
+  pub readonly reading: Reading = :name,
+  pub readonly rows: List<Row> = [],
+  pub readonly selected: Size = 0,
+}
+  claim @selected < @rows.size or @selected == 0
+
+pub fn Picker.new(take markers: List<Marker>) -> Picker {
+  var picker = Picker { markers }
+  picker.search("")
+  picker
+}
+
+// The frame that Enter would jump to.
+pub fn Picker.destination(self) -> FrameNumber? { (try @rows.get(@selected)).destination() }
+
+pub fn Picker.select(edit self, row: Size) {
+  require row < @rows.size or row == 0
+
+  @selected = row
+}
+
+// Replaces the typed text, and selects the first of its rows.
+pub fn Picker.search(edit self, typed: Str) {
+  // Whatever the markers are, a timecode leads to its own frame, and a refused one leads nowhere.
+  claim if @reading is :timecode(label) { @destination() == some(label.snapped().frame_number()) }
+  claim if @reading is :refused(_) { @destination() is none }
+
+  @typed = typed
+  @selected = 0
+  (@reading, @rows) = look_up(@markers, unicode.trim(typed))
+}
+
+fn look_up(markers: [Marker], text: Str) -> (Reading, List<Row>) {
+  if not loose.is_timecode(text) { return (:name, rows_of(search.by_name(markers, text))) }
+
+  // Digits that are refused still find markers, such as "Take 45".
+  digits = loose.digits(text) catch refusal {
+    return (:refused(refusal), [Row.refused(refusal)] + rows_of(search.by_name(markers, text)))
+  }
+
+  label = loose.read_label(text) catch refusal {
+    return (:refused(refusal), [Row.refused(refusal)] + rows_of(search.by_digits(markers, digits)))
+  }
+
+  frame = label.snapped().frame_number()
+  elsewhere = markers.filter(marker => marker.frame != frame)
+  (:timecode(label), rows_at(markers, frame, digits) + rows_of(search.by_digits(elsewhere, digits)))
+}
+
+// Returns the markers at a typed frame, or else the frame itself.
+fn rows_at(markers: [Marker], frame: FrameNumber, digits: Str) -> List<Row> {
+  claim result.size > 0 and result[0].destination() == some(frame)
+
+  here = markers.filter(marker => marker.frame == frame)
+  if here.is_empty() { return [:frame(frame)] }
+  rows_of(here.map(marker => search.exact(marker, digits)))
+}
+
+fn rows_of(matches: [Match]) -> List<Row> { matches.map(found => Row.marker(found)) }

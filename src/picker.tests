@@ -1,0 +1,79 @@
+const reel = """
+  00:01:00;02 Titles
+  00:01:02;03 Interview
+  00:01:02;03 Music in
+  00:20:00;00 Take 45
+  00:30:00;00 Slate 102:03
+  01:02:07;25 Credits
+  """
+
+fn after_typing(typed: Str) -> Picker {
+  var picker = Picker.new(markers.parse(reel))
+  picker.search(typed)
+  picker
+}
+
+fn rows_for(typed: Str) -> List<Text> {
+  after_typing(typed).rows.map(row => match row {
+    :marker(found) => copy found.marker.name
+    :frame(frame) => "frame {frame}"
+    :refused(refusal) => "refused {refusal.name}"
+  })
+}
+
+test "a new picker lists every marker, and selects the first" {
+  picker = Picker.new(markers.parse(reel))
+  expect picker.rows.size == 6 and picker.destination() == 1800
+}
+
+test "a name leads to its marker, and one that matches nothing leads nowhere" {
+  expect after_typing("music").destination() == 1861
+  expect rows_for("zzz").is_empty() and after_typing("zzz").destination() is none
+}
+
+test "the markers at a typed timecode come first, once each" {
+  expect rows_for(each("10203", " 10203 ", "1:2:3")) == ["Interview", "Music in", "Slate 102:03"]
+}
+
+test "a timecode with no marker comes before the markers that look like it" {
+  expect rows_for("725") == ["frame 235", "Credits"]
+  expect after_typing("725").destination() == 235
+}
+
+test "a skipped label snaps, onto a marker if one is there" {
+  expect rows_for(each("10000", "10001"))[0] == "Titles"
+  expect after_typing(each("20000", "20001", "20002")).destination() == 3598
+  expect after_typing("100000").destination() == 17_982
+}
+
+test "a refused timecode leads nowhere, but a marker that matches it can still be chosen" {
+  expect rows_for("10275") == ["refused frames", "Credits"]
+  expect rows_for("102:03") == ["refused shape", "Slate 102:03"]
+
+  var picker = after_typing("45")
+  expect picker.destination() is none
+  picker.select(1)
+  expect picker.destination() == 35_964
+}
+
+test "typing selects the first row again" {
+  var picker = after_typing("")
+  picker.select(5)
+  picker.search("t")
+  expect picker.selected == 0
+}
+
+test "typing a frame's label leads to that frame, whatever the markers are" (
+  list: List<Marker>,
+  frame: FrameNumber,
+) {
+  var picker = Picker.new(list)
+  picker.search("{timecode.label_of(frame)}")
+  expect picker.destination() == frame
+}
+
+test "no typed text or marker name makes the search panic" (list: List<Marker>, typed: Text) {
+  var picker = Picker.new(list)
+  picker.search(typed)
+  expect picker.typed == typed
+}
