@@ -1,0 +1,54 @@
+#!/usr/bin/env python3
+"""Types into the built program, $PROGRAM, on a terminal of its own."""
+import fcntl
+import os
+import pty
+import select
+import struct
+import termios
+
+PROGRAM = os.environ["PROGRAM"]
+EXAMPLE = os.path.join(os.path.dirname(os.path.abspath(__file__)), "../examples/documentary.txt")
+LEAVE_SCREEN = b"\x1b[?1049l"
+
+
+def read_some(terminal):
+    """Returns the program's next output, or nothing once it has ended."""
+    assert select.select([terminal], [], [], 30)[0], "the program has gone quiet"
+    try:
+        return os.read(terminal, 65536)
+    except OSError:  # This is how Linux reports the end of a terminal.
+        return b""
+
+
+def run(command, keys):
+    """Types the keys once the picker is up. Returns the exit code, and what was printed after it."""
+    child, terminal = pty.fork()
+    if child == 0:
+        fcntl.ioctl(0, termios.TIOCSWINSZ, struct.pack("HHHH", 24, 80, 0, 0))
+        os.execvpe(command[0], command, {**os.environ, "TERM": "xterm"})
+
+    output = b""
+    while b"cancel" not in output:
+        chunk = read_some(terminal)
+        assert chunk, f"the picker didn't appear: {output}"
+        output += chunk
+
+    os.write(terminal, keys.encode())
+    while chunk := read_some(terminal):
+        output += chunk
+
+    os.close(terminal)
+    code = os.waitstatus_to_exitcode(os.waitpid(child, 0)[1])
+    return code, output.split(LEAVE_SCREEN)[1].decode().strip()
+
+
+def check(command, keys, expected):
+    result = run(command, keys)
+    assert result == expected, f"{keys!r} gave {result}, and not {expected}"
+
+
+check([PROGRAM, EXAMPLE], "credits\r", (0, "48552"))
+check([PROGRAM, EXAMPLE], "10203\r", (0, "1861"))
+check([PROGRAM, EXAMPLE], "20000\r", (0, "3598"))
+check([PROGRAM, EXAMPLE], "10275\r\x03", (130, ""))
