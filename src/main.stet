@@ -39,9 +39,13 @@ fn load(path: Path) -> List<Marker> {
 // Returns the frame that was chosen, or none if the user canceled.
 fn pick(take list: List<Marker>) -> FrameNumber? {
   var app = App { picker: Picker.new(list) }
-  (ending, received) = terminal.full_screen(time_to_stop, screen => with ScreenIo = screen.io() {
-    ui.run(edit app, (edit draft, edit provider) => with ui.View = edit provider {
-      view.show(edit draft)
+
+  // The screen goes to the terminal even if the frame number is going to a player.
+  (ending, received) = terminal.take_over_output(() => {
+    terminal.full_screen(time_to_stop, screen => with ScreenIo = screen.io() {
+      ui.run(edit app, (edit draft, edit provider) => with ui.View = edit provider {
+        view.show(edit draft)
+      })
     })
   }) catch e {
     fail Failure { message: "can't use the terminal: {e}" }

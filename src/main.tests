@@ -33,6 +33,13 @@ test "a jump prints its frame, after the terminal is put back" {
   expect printed() == "1861\n"
 }
 
+test "the picker works when its output is piped" {
+  run_as_written()
+  Terminal.has_piped_output = true
+  Stdin.after(1s, "inter\r")
+  expect main() == 0 and printed() == "1861\n"
+}
+
 test "keys that come after Enter don't change the jump" {
   run_as_written()
   Stdin.after(1s, "10000\r5\r")

@@ -52,3 +52,8 @@ check([PROGRAM, EXAMPLE], "credits\r", (0, "48552"))
 check([PROGRAM, EXAMPLE], "10203\r", (0, "1861"))
 check([PROGRAM, EXAMPLE], "20000\r", (0, "3598"))
 check([PROGRAM, EXAMPLE], "10275\r\x03", (130, ""))
+
+# Only the frame number goes down a pipe, and the screen stays on the terminal.
+captured = ["sh", "-c", 'frame=$("$0" "$1"); echo "$? <$frame>"', PROGRAM, EXAMPLE]
+check(captured, "credits\r", (0, "0 <48552>"))
+check(captured, "credits\x1b", (0, "130 <>"))
