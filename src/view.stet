@@ -65,8 +65,8 @@ fn show_row(row: Row) {
     )
     :frame(frame) => destination_row(
       frame,
-      [Run { text: "{label_of(frame)}", style: notice }],
-      [Run { text: "Go to this frame", style: notice }],
+      [Run { text: "{label_of(frame)}" }],
+      [Run { text: "Go to this frame", style: Style { italic: true } }],
     )
     :refused(refusal) => ui.label("Refused: {refusal.message}", style: error)
   }
@@ -76,7 +76,9 @@ fn destination_row(frame: FrameNumber, label: List<Run>, name: List<Run>) {
   ui.row(gap: 2, () => {
     ui.styled_text(label, wraps: false, width: :fixed(11))
     ui.styled_text(name, wraps: false, width: :fill)
-    ui.label("{frame}", style: muted, align: :right, width: :fixed(7))
+
+    // The space keeps the number clear of the scrollbar.
+    ui.label("{frame} ", align: :right, width: :fixed(8))
   })
 }
 

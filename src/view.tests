@@ -50,9 +50,9 @@ test "the screen shows the ranked markers, with their timecodes and frames" {
     │ int                                                      │
     │ 3 of 4 markers                                           │
     │ ──────────────────────────────────────────────────────── │
-    │ 00:10:00;00  Intro                                17982  │
-    │ 00:01:02;03  Interview with Zoe\u{308}                    1861  │
-    │ 00:00:10;00  Print master                           300  │
+    │ 00:10:00;00  Intro                               17982   │
+    │ 00:01:02;03  Interview with Zoe\u{308}                   1861   │
+    │ 00:00:10;00  Print master                          300   │
     │                                                          │
     │                                                          │
     ╰──────────────────────────────────────────────────────────╯
