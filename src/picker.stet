@@ -61,18 +61,19 @@ pub fn Picker.search(edit self, typed: Str) {
 fn look_up(markers: [Marker], text: Str) -> (Reading, List<Row>) {
   if not loose.is_timecode(text) { return (:name, rows_of(search.by_name(markers, text))) }
 
-  // Digits that are refused still find markers, such as "Take 45".
+  // A timecode that's refused still finds markers, such as "Take 45".
   digits = loose.digits(text) catch refusal {
     return (:refused(refusal), [Row.refused(refusal)] + rows_of(search.by_name(markers, text)))
   }
 
   label = loose.read_label(text) catch refusal {
-    return (:refused(refusal), [Row.refused(refusal)] + rows_of(search.by_digits(markers, digits)))
+    similar = search.by_timecode(markers, text, digits)
+    return (:refused(refusal), [Row.refused(refusal)] + rows_of(similar))
   }
 
   frame = label.snapped().frame_number()
-  elsewhere = markers.filter(marker => marker.frame != frame)
-  (:timecode(label), rows_at(markers, frame, digits) + rows_of(search.by_digits(elsewhere, digits)))
+  similar = search.by_timecode(markers.filter(marker => marker.frame != frame), text, digits)
+  (:timecode(label), rows_at(markers, frame, digits) + rows_of(similar))
 }
 
 // Returns the markers at a typed frame, or else the frame itself.

@@ -32,7 +32,8 @@ test "a name leads to its marker, and one that matches nothing leads nowhere" {
 }
 
 test "the markers at a typed timecode come first, once each" {
-  expect rows_for(each("10203", " 10203 ", "1:2:3")) == ["Interview", "Music in", "Slate 102:03"]
+  expect rows_for(each("10203", " 10203 ")) == ["Interview", "Music in", "Slate 102:03"]
+  expect rows_for("1:2:3") == ["Interview", "Music in"]
 }
 
 test "a timecode with no marker comes before the markers that look like it" {
@@ -54,6 +55,12 @@ test "a refused timecode leads nowhere, but a marker that matches it can still b
   expect picker.destination() is none
   picker.select(1)
   expect picker.destination() == 35_964
+}
+
+test "a name is matched by the text as it was typed, even if that reads as a timecode" {
+  var picker = Picker.new(markers.parse("00:00:00;00 Scene 1.2"))
+  picker.search("1.2")
+  expect picker.rows is [:frame(32), :marker(found)] and found.lit_in_name == [6, 7, 8]
 }
 
 test "typing selects the first row again" {

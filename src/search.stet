@@ -19,20 +19,19 @@ pub fn by_name(markers: [Marker], typed: Str) -> List<Match> {
     .map(index => Match { marker: markers[index], lit_in_name: query.match_offsets(names[index]) })
 }
 
-// Returns the markers that have these digits in order, in their timecodes or in their names, with
-// the best first. Ties keep their order.
-pub fn by_digits(markers: [Marker], digits: Str) -> List<Match> {
-  query = fuzzy.query(digits)
+// Returns the markers that have a typed timecode's digits in their labels, or its text in their
+// names, with the best first. Ties keep their order.
+pub fn by_timecode(markers: [Marker], typed: Str, digits: Str) -> List<Match> {
+  label_query = fuzzy.query(digits)
+  name_query = fuzzy.query(typed)
   var scored = List<(Int, Match)>()
   for marker in markers {
     shown = label_digits(marker.frame)
-    score =
-      [query.score(shown), query.score(marker.name)].filter_map(each => each).max() else continue
-
-    lit_in_label = query.match_offsets(shown).map(position => digit_offsets[position])
-    scored.push(
-      (score, Match { marker, lit_in_label, lit_in_name: query.match_offsets(marker.name) })
-    )
+    scores = [label_query.score(shown), name_query.score(marker.name)]
+    best = scores.filter_map(score => score).max() else continue
+    lit_in_label = label_query.match_offsets(shown).map(position => digit_offsets[position])
+    lit_in_name = name_query.match_offsets(marker.name)
+    scored.push((best, Match { marker, lit_in_label, lit_in_name }))
   }
 
   scored.sort_by_int(entry => -entry.0)

@@ -22,7 +22,10 @@ fn describe(found: Match) -> Text {
 }
 
 fn named(typed: Str) -> List<Text> { by_name(markers.parse(reel), typed).map(describe) }
-fn numbered(digits: Str) -> List<Text> { by_digits(markers.parse(reel), digits).map(describe) }
+
+fn numbered(digits: Str) -> List<Text> {
+  by_timecode(markers.parse(reel), digits, digits).map(describe)
+}
 
 test "with nothing typed, every marker is listed in order" { expect named("").join("\n") == reel }
 
@@ -98,7 +101,7 @@ test "a marker is listed once if it has the typed digits in order, and they're l
 ) {
   list = markers_from(drawn)
   typed = "1" + spell(keys.first_items(2), "012")
-  found = by_digits(list, typed)
+  found = by_timecode(list, typed, typed)
   expect in_order(found.map(hit => hit.marker)) == in_order(list.filter(marker => {
     has_in_order("{label_of(marker.frame)}", typed) or has_in_order(marker.name, typed)
   }))
