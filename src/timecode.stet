@@ -2,6 +2,7 @@
 //
 // Labels count 30 frames to the second, which is slightly too many. To keep up with the clock, the
 // first two labels of each minute are skipped, except in every tenth minute. No frame is dropped.
+must not panic
 
 const labels_per_second = 30
 const labels_per_minute = 60 * labels_per_second
