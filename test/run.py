@@ -5,6 +5,7 @@ import os
 import pty
 import select
 import struct
+import tempfile
 import termios
 
 PROGRAM = os.environ["PROGRAM"]
@@ -57,3 +58,15 @@ check([PROGRAM, EXAMPLE], "10275\r\x03", (130, ""))
 captured = ["sh", "-c", 'frame=$("$0" "$1"); echo "$? <$frame>"', PROGRAM, EXAMPLE]
 check(captured, "credits\r", (0, "0 <48552>"))
 check(captured, "credits\x1b", (0, "130 <>"))
+
+# A list far longer than any timeline's, with a marker in every second of the day.
+with tempfile.NamedTemporaryFile("w") as day:
+    for second in range(24 * 3600):
+        day.write(f"{second // 3600:02}:{second // 60 % 60:02}:{second % 60:02};29 Shot {second}\n")
+
+    day.flush()
+
+    # A development build notes on standard error when a search takes over 100 ms, as these may.
+    quiet = ["sh", "-c", 'exec "$0" "$1" 2>/dev/null', PROGRAM, day.name]
+    check(quiet, "shot 86399\r", (0, "2589407"))
+    check(quiet, "23590000\r", (0, "2587610"))
