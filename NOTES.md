@@ -21,3 +21,20 @@
    that only looks like it never takes the jump.
 6. The number that's printed is the frame of the row that I chose. If I cancel, nothing is printed.
 7. Every marker that matches what I typed is listed once, with the characters that matched lit.
+
+## Other rules
+- Text that's only digits and the separators `:`, `;` and `.` is a timecode. Anything else is matched
+  against names alone, so `act 2` is a name. Spaces around the text are ignored.
+- With separators, a timecode has up to four fields of up to two digits. An empty field is zero, so
+  `5..` is five minutes. Without them, all the digits before the last six are the hours.
+- A typed timecode's row comes first: the markers on that frame, or else the frame itself, or else
+  why it's refused. Below it are the markers that have those digits in order in their timecodes, or
+  that text in their names. So a marker named "101" is reached by `101` and then Down.
+- A jump may go past the last marker, since the list doesn't say where the timeline ends.
+- Names match whatever their case or accents, and typed words match in any order.
+- Names that match equally well go shortest first. Other ties, and the list with nothing typed, are
+  in timeline order, and markers on one frame keep the file's order.
+- Changing the text selects the first row again. Enter does nothing on a refusal or an empty list.
+- In the list, a timecode has four fields of two digits, with any of the three separators, and is
+  always read as drop-frame. A name may be empty or repeated, and the list may be empty.
+- The first line of the list that's wrong is reported with its number, and the picker doesn't open.
