@@ -7,14 +7,14 @@ const reel = """
   01:02:07;25 Credits
   """
 
-fn after_typing(typed: Str) -> Picker {
-  var picker = Picker.new(markers.parse(reel))
+fn after_typing(typed: Str, list: Str = reel) -> Picker {
+  var picker = Picker.new(markers.parse(list))
   picker.search(typed)
   picker
 }
 
-fn rows_for(typed: Str) -> List<Text> {
-  after_typing(typed).rows.map(row => match row {
+fn rows_for(typed: Str, list: Str = reel) -> List<Text> {
+  after_typing(typed, list).rows.map(row => match row {
     :marker(found) => copy found.marker.name
     :frame(frame) => "frame {frame}"
     :refused(refusal) => "refused {refusal.name}"
@@ -83,4 +83,46 @@ test "no typed text or marker name makes the search panic" (list: List<Marker>, 
   var picker = Picker.new(list)
   picker.search(typed)
   expect picker.typed == typed
+}
+
+const takes = """
+  00:00:10;00 Scene 1 take 2
+  00:00:20;00 Scene 2 take 11
+  00:00:30;00 Scene 2 take 1
+  00:00:40;00 Scene 21 take 1
+  00:00:50;00 Scene 21 take 2
+  00:01:00;02 Scene 3, take 4: best, use this one
+  00:01:10;00 Scene 4 take 3
+  """
+
+fn frames_for(typed: Str) -> List<Int> {
+  after_typing(typed, takes).rows.filter_map(row => row.destination()).map(frame => Int(frame))
+}
+
+test "a whole name leads to its marker, and the other matches are still listed" {
+  expect after_typing("Scene 2 take 1", takes).destination() == 900
+  expect frames_for("Scene 2 take 1").sorted() == [300, 600, 900, 1200, 1500]
+}
+
+test "a whole name may differ in case and spacing, and all of its words are lit" {
+  picker = after_typing("SCENE  21 take 2", takes)
+  expect picker.destination() == 1500
+  expect picker.rows[0] is :marker(found)
+    and found.lit_in_name == [0, 1, 2, 3, 4, 6, 7, 9, 10, 11, 12, 14]
+}
+
+test "a name whose words begin with the typed ones, in order, comes before other matches" {
+  expect after_typing("sc 2 t 1", takes).destination() == 900
+  expect frames_for("scene 3 take 4") == [1800, 2098]
+  expect frames_for("take 1") == [900, 1200, 300, 600, 1500]
+}
+
+test "words that no name has in order still match" {
+  expect frames_for("take 3 scene 4") == [2098, 1800]
+}
+
+test "the rows below a timecode aren't ranked by their words, even if it's refused" {
+  expect frames_for("21") == [21, 1200, 1500, 600, 900]
+  expect rows_for("102:03", "00:00:01;00 Slate 102:03\n00:00:02;00 102:034")
+    == ["refused shape", "102:034", "Slate 102:03"]
 }
