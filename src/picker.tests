@@ -1,3 +1,5 @@
+import extra/fuzzy
+
 const reel = """
   00:01:00;02 Titles
   00:01:02;03 Interview
@@ -125,4 +127,52 @@ test "the rows below a timecode aren't ranked by their words, even if it's refus
   expect frames_for("21") == [21, 1200, 1500, 600, 900]
   expect rows_for("102:03", "00:00:01;00 Slate 102:03\n00:00:02;00 102:034")
     == ["refused shape", "102:034", "Slate 102:03"]
+}
+
+fn words_in(text: Str) -> List<Str> {
+  unicode.trim(text).split_in(ascii_set(" \t")).filter(word => not word.is_empty())
+}
+
+// Two words that match each other can only differ in case and accents.
+fn is_same_name(first: Str, second: Str) -> Bool {
+  these = words_in(first)
+  those = words_in(second)
+  if these.size != those.size { return false }
+  for index, word in these {
+    for (typed, name) in [(word, those[index]), (those[index], word)] {
+      if fuzzy.query(unicode.lower_simple(typed)).score(name) is none { return false }
+    }
+  }
+
+  true
+}
+
+// Types each marker's name in turn.
+fn expect_names_lead_to_their_markers(names: [Text]) {
+  var list = List<Marker>()
+  for index, name in names { list.push(Marker { frame: index, name }) }
+
+  var picker = Picker.new(list)
+  for name in names {
+    picker.search(name)
+    if name.chars.all(char => char.is_space()) or picker.reading is not :name { continue }
+    expect picker.destination() is some(frame) and is_same_name(names[frame], name)
+  }
+}
+
+test "a whole name leads to a marker with that name, whatever the others are called" (
+  words: List<Text>,
+  drawn: List<List<u8>>,
+) {
+  // Names that are made of the same few words are the easiest to mix up.
+  vocabulary = words.first_items(3).map(word => copy word) + ["1", "11", "take"]
+  expect_names_lead_to_their_markers(drawn.first_items(20).map(choices => {
+    choices.first_items(4).map(choice => copy vocabulary[choice % vocabulary.size]).join(" ")
+  }))
+}
+
+test "every scene and take is reached by its name" {
+  expect_names_lead_to_their_markers([1, 2, 11, 12, 21].flat_map(scene => {
+    [1, 2, 11, 12].map(number => "Scene {scene} take {number}")
+  }))
 }

@@ -115,3 +115,77 @@ test "a marker is listed once if it has the typed digits in order, and they're l
     }
   }
 }
+
+// `plain` is the word without its case and accents. Many of these begin one another.
+table Spelling | written: Str | plain: Str {
+  one          | "1"          | "1"
+  eleven       | "11"         | "11"
+  one_a        | "1A"         | "1a"
+  a_one        | "a1"         | "a1"
+  a_twelve     | "Á12"        | "a12"
+  a            | "A"          | "a"
+  accented_a   | "a\u{308}"   | "a"
+  ao           | "a\u{301}Ø," | "ao,"
+  o            | "o"          | "o"
+}
+
+fn write_out(words: [Spelling], gap: Str) -> Text { words.map(word => word.written).join(gap) }
+
+fn begins(typed: Spelling, word: Spelling) -> Bool {
+  rest = word.plain.strip_prefix(typed.plain) else return false
+  not (typed.plain.bytes.last() is some('0'..='9') and rest.get(0) is some('0'..='9'))
+}
+
+// Tries every way to give each typed word a later word of the name, and returns the earliest.
+fn places(typed: [Spelling], name: [Spelling], from: Size = 0) -> List<Size>? {
+  first = typed.first() else return []
+  for place in from..name.size {
+    if begins(first, name[place]) and places(typed[1..], name, place + 1) is some(rest) {
+      return [place] + rest
+    }
+  }
+
+  none
+}
+
+// The group that a matching name belongs in, and what should be lit in it.
+fn model(typed: [Spelling], name: [Spelling], gap: Str) -> (Int, List<Size>) {
+  chosen = places(typed, name) else {
+    query = fuzzy.query(unicode.lower_simple(write_out(typed, " ")))
+    return (3, query.match_offsets(write_out(name, gap)))
+  }
+
+  var lit = List<Size>()
+  for index, place in chosen {
+    start = name[..place].sum(word => word.written.size + gap.size)
+    letters = unicode.char_indices(name[place].written)
+      .filter(((_, char)) => char is not '\u{300}'..='\u{36f}')
+    for (offset, _) in letters.first_items(typed[index].plain.size) { lit.push(start + offset) }
+  }
+
+  (if typed.map(word => word.plain) == name.map(word => word.plain) { 1 } else { 2 }, lit)
+}
+
+test "the fuzzy matches are listed once each, in three groups, and keep their order in each" (
+  drawn: List<List<Spelling>>,
+  first: Spelling,
+  more: List<Spelling>,
+) {
+  gap = each(" ", "\t", " \t ")
+  typed = [first] + more.first_items(2)
+  spelled = drawn.first_items(20).map(name => copy name.first_items(5)) + [typed.reversed(), typed]
+  names = spelled.map(name => write_out(name, gap))
+  var list = List<Marker>()
+  for index, name in names { list.push(Marker { frame: index, name }) }
+
+  query = fuzzy.query(unicode.lower_simple(write_out(typed, " ")))
+  var expected = List<Match>()
+  for wanted in 1..=3 {
+    for index in query.best_match_indexes(names, names.size) {
+      (group, lit_in_name) = model(typed, spelled[index], gap)
+      if group == wanted { expected.push(Match { marker: list[index], lit_in_name }) }
+    }
+  }
+
+  expect by_name(list, write_out(typed, gap)) == expected
+}
