@@ -28,6 +28,10 @@ test "a new picker lists every marker, and selects the first" {
   expect picker.rows.size == 6 and picker.destination() == 1800
 }
 
+test "with nothing typed, a marker that has no name stays in its place" {
+  expect rows_for(each("", " "), "00:00:01;00 Titles\n00:00:02;00") == ["Titles", ""]
+}
+
 test "a name leads to its marker, and one that matches nothing leads nowhere" {
   expect after_typing("music").destination() == 1861
   expect rows_for("zzz").is_empty() and after_typing("zzz").destination() is none

@@ -3,6 +3,7 @@ import unicode
 import extra/fuzzy
 import ./markers { Marker }
 import ./timecode { FrameNumber, label_of }
+import ./words
 
 // Where each of a label's eight digits is in its text, 00:00:00;00.
 const digit_offsets: [Size; 8] = [0, 1, 3, 4, 6, 7, 9, 10]
@@ -10,8 +11,32 @@ const digit_offsets: [Size; 8] = [0, 1, 3, 4, 6, 7, 9, 10]
 // The lists hold the byte offsets of the characters that matched.
 pub data Match { marker: Marker, lit_in_label: List<Size> = [], lit_in_name: List<Size> = [] }
 
-// Returns the markers whose names match, with the best first. Ties go to the shorter name.
+// Returns the same markers as `by_letters`, in three groups that each keep its order: names that
+// are the typed words, names with words that they begin in order, and the rest.
 pub fn by_name(markers: [Marker], typed: Str) -> List<Match> {
+  matches = by_letters(markers, typed)
+  typed_words = words.split(typed)
+
+  // With nothing typed, a marker that has no name stays in its place.
+  if typed_words.is_empty() { return matches }
+
+  var whole = List<Match>(), begun = List<Match>(), rest = List<Match>()
+  for found in take matches {
+    name_words = words.split(found.marker.name)
+    if words.match_beginnings(typed_words, name_words) is some(lit_in_name) {
+      edit group = if words.are_same(typed_words, name_words) { whole } else { begun }
+      group.push(Match { ..found, lit_in_name })
+    } else {
+      rest.push(found)
+    }
+  }
+
+  whole + begun + rest
+}
+
+// Returns the markers whose names have each typed word's letters, with the best first. Ties go to
+// the shorter name. The order of the typed words makes no difference.
+pub fn by_letters(markers: [Marker], typed: Str) -> List<Match> {
   // A capital would make the query match case, and Caps Lock shouldn't hide a marker.
   query = fuzzy.query(unicode.lower_simple(typed))
   names = markers.map(marker => copy marker.name)

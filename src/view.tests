@@ -67,6 +67,13 @@ test "the matched characters are lit" {
   expect lit_lines(frame_after("")).is_empty()
 }
 
+test "a whole name is the first row with every word lit, and Enter jumps to it" {
+  var screen = Screen.new("00:00:40;00 Scene 21 take 1\n00:00:50;00 Scene 21 take 2")
+  expect lit_lines(screen.press("SCENE  21 take 2")) == ["Scene21take2", "Scene21take"]
+  _ = screen.press("\r")
+  expect screen.app.jump == 1500
+}
+
 test "Enter jumps to the selected marker" {
   expect jump_after("\r") == 300
   expect jump_after("int\r") == 17_982

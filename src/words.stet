@@ -1,0 +1,87 @@
+// Compares the words that were typed with the words of a name, ignoring case and accents.
+import unicode
+
+const blank = ascii_set(" \t")
+
+// `start` is the word's byte offset in its text.
+pub type Word { start: Size, written: Str, folded: Text }
+
+// Any kind of space around the text is left out, since a name can't be typed with it.
+pub fn split(text: Str) -> List<Word> {
+  (indent, _) = unicode.split_prefix_where(text, char => char.is_space())
+  var words = List<Word>(), start = indent.size
+  for written in unicode.trim(text).split_in(blank) {
+    if not written.is_empty() { words.push(Word { start, written, folded: fold(written) }) }
+    start += written.size + 1
+  }
+
+  words
+}
+
+pub fn are_same(typed: [Word], name: [Word]) -> Bool {
+  if typed.size != name.size { return false }
+  for index, word in typed {
+    if word.folded != name[index].folded { return false }
+  }
+
+  true
+}
+
+// If each typed word begins a word of the name, a later one each time, returns the byte offsets of
+// the characters in those beginnings. It takes the earliest words that serve.
+pub fn match_beginnings(typed: [Word], name: [Word]) -> List<Size>? {
+  var offsets = List<Size>(), next = 0
+  for beginning in typed {
+    found = next + try name[next..].find_where(word => word.begins_with(beginning))
+    offsets.extend(name[found].offsets_of(beginning))
+    next = found + 1
+  }
+
+  offsets
+}
+
+// A number isn't cut short, so 1 begins "1A" but not "11".
+fn Word.begins_with(self, typed: Word) -> Bool {
+  rest = @folded.strip_prefix(typed.folded) else return false
+  not (is_digit(typed.folded.chars.last()) and is_digit(rest.chars.first()))
+}
+
+fn is_digit(char: Char?) -> Bool { char is some(found) and unicode.is_digit(found) }
+
+// Folding changes a character's size, and leaves nothing of an accent.
+fn Word.offsets_of(self, beginning: Word) -> List<Size> {
+  var offsets = List<Size>(), covered = 0
+  for (offset, char) in unicode.char_indices(@written) {
+    if covered >= beginning.folded.size { break }
+    size = fold(@written[offset..offset + char.utf8_size()]).size
+    if size > 0 { offsets.push(@start + offset) }
+    covered += size
+  }
+
+  offsets
+}
+
+// Drops case and accents just as extra/fuzzy does, so that ranking agrees with matching.
+// `text_search.fold` doesn't: it takes ß for ss, and tells й from и.
+fn fold(text: Str) -> Text {
+  if text.is_ascii() { return text.lower_ascii() }
+
+  var folded = ""
+  for char in unicode.nfd(text).chars {
+    if unicode.category(char) is :nonspacing_mark { continue }
+    folded.push_char(plain_letter(unicode.fold_char(char)))
+  }
+
+  folded
+}
+
+// Unicode doesn't write these as a letter and an accent.
+table plain_letter(letter: Char) -> Char {
+  'đ'  => 'd'
+  'ħ'  => 'h'
+  'ı'  => 'i'
+  'ł'  => 'l'
+  'ø'  => 'o'
+  'ŧ'  => 't'
+  else => letter
+}

@@ -1,0 +1,47 @@
+import extra/fuzzy
+
+fn lit(typed: Str, name: Str) -> List<Size>? { match_beginnings(split(typed), split(name)) }
+
+test "a number has to be typed to its end" {
+  expect lit("1", each("1", "1,", "1A")) == some([0])
+  expect lit("1", each("11", "1\u{301}1", "a1")) is none
+  expect lit("١", "١٢") is none
+  expect lit("a", "a1") == some([0])
+}
+
+test "each typed word takes a word of its own, and the earliest that serves" {
+  expect lit("t t", "take the train") == some([0, 5])
+  expect lit("1 t", "take 11 1 two 1 three") == some([8, 10])
+  expect lit("t t", "take") is none
+}
+
+test "only spaces and tabs part words" { expect lit("b", each("a-b", "a/b", "a\u{a0}b")) is none }
+
+test "any kind of space around a name is ignored" {
+  expect are_same(split("a b"), split("\u{a0}a b\u{3000}"))
+  expect lit("a b", "\u{a0}a b\u{3000}") == some([2, 4])
+}
+
+test "the characters of the name are lit, whatever their size once they're folded" {
+  expect lit("eco z", "ÉCOLE Zoë") == some([0, 2, 3, 7])
+  expect lit("한", unicode.nfd("한글")) == some([0, 3, 6])
+  expect lit(unicode.nfd("한"), "한글") == some([0])
+}
+
+fn matches(typed: Str, name: Str) -> Bool {
+  fuzzy.query(unicode.lower_simple(typed)).score(name) is not none
+}
+
+test "letters are folded together just if the fuzzy matcher takes them for each other" {
+  // These are the Latin, Greek, Cyrillic, Armenian, Hebrew and Arabic letters, and their accents.
+  var plain = Set<Text>()
+  for code in 0x21..0x700 {
+    letter = "{Char.of(u32(code)) else panic("these are all characters")}"
+    folded = fold(letter)
+    expect matches(letter, folded) and matches(folded, letter)
+    if not folded.is_empty() { plain.add(folded) }
+  }
+
+  all = plain.keys().join("")
+  for letter in plain { expect not matches(letter, all.replace(letter, "")) }
+}
