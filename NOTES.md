@@ -1,14 +1,9 @@
 # Notes
 
 ## Open questions
-- **Which rate?** The spec names none. Skipping two labels a minute is 29.97 fps, so frames run from
-  00 to 29. Hours run from 00 to 23, as in SMPTE timecode.
-- **Where is frame 0?** It's at 00:00:00;00. If a player counts from a timeline that starts at
-  01:00:00;00, it needs 107892 less than the number that's printed.
-- **What does a marker list look like?** The spec names no format, so it's plain text, with a
-  timecode and a name on each line. No editing program's own export is read.
-- **Does a skipped label in the list snap too?** The spec only snaps what's typed. In the list it's
-  refused, since it suggests non-drop timecodes, which would put the other markers on wrong frames.
+- **Are "Resume" and "Résumé" the same name?** Case, accents and spacing are ignored, so they're
+  taken to be. If a list has both, typing either puts both at the top in the same order, and the
+  second needs Down. Should the one that's spelled just as typed come first?
 
 ## Rules that must always hold
 1. A frame number turned into its label and back is the same frame.
@@ -21,8 +16,11 @@
    that only looks like it never takes the jump.
 6. The number that's printed is the frame of the row that I chose. If I cancel, nothing is printed.
 7. Every marker that matches what I typed is listed once, with the characters that matched lit.
+8. When I type a marker's whole name, and it doesn't read as a timecode, Enter takes me to a marker
+   with that name, whatever the others are called.
 
 ## Other rules
+- The rate is 29.97 fps, so frames run from 00 to 29. Hours run from 00 to 23.
 - Text that's only digits and the separators `:`, `;` and `.` is a timecode. Anything else is matched
   against names alone, so `act 2` is a name. Spaces around the text are ignored.
 - With separators, a timecode has up to four fields of up to two digits. An empty field is zero, so
@@ -32,9 +30,20 @@
   that text in their names. So a marker named "101" is reached by `101` and then Down.
 - A jump may go past the last marker, since the list doesn't say where the timeline ends.
 - Names match whatever their case or accents, and typed words match in any order.
-- Names that match equally well go shortest first. Other ties, and the list with nothing typed, are
-  in timeline order, and markers on one frame keep the file's order.
+- When the text is a name, the matches are ranked in three groups. Words are parted by spaces or
+  tabs, however many, and any kind of space around a name is ignored.
+  1. The name has exactly the typed words, in order.
+  2. Each typed word begins a word of the name, a later one each time. A typed word that ends in a
+     digit, of any script, doesn't count where another follows, so `1` begins "1A" but not "11".
+  3. Every other match.
+- In the first two groups, the beginnings that matched are lit, in the earliest words that serve.
+  The rows below a timecode aren't grouped, even if it's refused.
+- Within a group, better matches go first, and names that match equally well go shortest first.
+  Other ties, and the list with nothing typed, are in timeline order, and markers on one frame keep
+  the file's order.
 - Changing the text selects the first row again. Enter does nothing on a refusal or an empty list.
 - In the list, a timecode has four fields of two digits, with any of the three separators, and is
   always read as drop-frame. A name may be empty or repeated, and the list may be empty.
+- The list is plain lines, and no editing program's own export is read. A skipped label in it is
+  refused and never snapped, since it suggests that the list isn't drop-frame.
 - The first line of the list that's wrong is reported with its number, and the picker doesn't open.
