@@ -164,12 +164,15 @@ fn expect_names_lead_to_their_markers(names: [Text]) {
   }
 }
 
+// The fuzzy matcher's time grows as a name's length times the typed text's.
+type ShortText = Text where it.size <= 40
+
 test "a whole name leads to a marker with that name, whatever the others are called" (
-  words: List<Text>,
+  words: List<ShortText>,
   drawn: List<List<u8>>,
 ) {
   // Names that are made of the same few words are the easiest to mix up.
-  vocabulary = words.first_items(3).map(word => copy word) + ["1", "11", "take"]
+  vocabulary = words.first_items(3).map(word => "{word}") + ["1", "11", "take"]
   expect_names_lead_to_their_markers(drawn.first_items(20).map(choices => {
     choices.first_items(4).map(choice => copy vocabulary[choice % vocabulary.size]).join(" ")
   }))

@@ -70,3 +70,11 @@ with tempfile.NamedTemporaryFile("w") as day:
     quiet = ["sh", "-c", 'exec "$0" "$1" 2>/dev/null', PROGRAM, day.name]
     check(quiet, "shot 86399\r", (0, "2589407"))
     check(quiet, "23590000\r", (0, "2587610"))
+
+# The order of the words still decides between two names of several thousand bytes.
+with tempfile.NamedTemporaryFile("w") as pair:
+    filler = " note" * 600
+    pair.write(f"00:00:10;00 Scene 1 take 2{filler}\n00:00:30;00 Scene 2 take 1{filler}\n")
+    pair.flush()
+    pasted = f"\x1b[200~Scene 2 take 1{filler}\x1b[201~\r"
+    check(["sh", "-c", 'exec "$0" "$1" 2>/dev/null', PROGRAM, pair.name], pasted, (0, "900"))
