@@ -46,10 +46,27 @@ test "keys that come after Enter don't change the jump" {
   expect main() == 0 and printed() == "1800\n"
 }
 
+test "the frame that's printed is that of a row that was scrolled to" {
+  run_as_written()
+  lines = List.filled_by(200, n => "{timecode.label_of(n * 100)} Shot {n}\n")
+  Fs.files["reel.txt"] = lines.join("").into_bytes()
+  page_down = "\x1b[6~"
+  up = "\x1b[A"
+  Stdin.after(1s, page_down.repeat(200) + up.repeat(2) + "\r")
+  expect main() == 0 and printed() == "19700\n"
+}
+
 test "Esc and Ctrl-C print nothing, and aren't a success" {
   run_as_written()
   Stdin.after(1s, "inter")
   Stdin.after(2s, each("\x1b", "\x03"))
+  expect main() == 130 and Terminal.mode is :normal and printed() == ""
+}
+
+test "nothing is printed if the input ends before a row is chosen" {
+  run_as_written()
+  Stdin.stays_open = false
+  Stdin.after(1s, "inter")
   expect main() == 130 and Terminal.mode is :normal and printed() == ""
 }
 
@@ -71,6 +88,11 @@ test "it says so if the list is missing" {
   run_as_written()
   Fs.files.clear()
   expect main() == 1 and Log.lines == [`jumper: "reel.txt": no such file or folder`]
+}
+
+test "a command line without one file is refused" {
+  Env.arguments = each([], ["reel.txt", "other.txt"])
+  expect main() == 2 and Stdout.out.is_empty()
 }
 
 test "it says so if there's no terminal" {

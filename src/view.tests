@@ -3,6 +3,10 @@ import ./markers
 
 const up = "\x1b[A"
 const down = "\x1b[B"
+const page_up = "\x1b[5~"
+const page_down = "\x1b[6~"
+const wheel_up = "\x1b[<64;10;6M"
+const wheel_down = "\x1b[<65;10;6M"
 const escape = "\x1b"
 const backspace = "\x7f"
 const ctrl_u = "\x15"
@@ -139,6 +143,95 @@ test "after any keys and clicks, Enter jumps to the frame on the highlighted row
   } else {
     expect screen.app.jump is some(frame) and row.words().last() == "{frame}"
   }
+}
+
+// The border and the lines above the list, and then those below it too.
+const lines_above_list = 4
+const lines_around_list = 6
+
+// Forty markers, with "Shot 7" at frame 700. The usual screen has room for five.
+fn shots() -> Text {
+  List.filled_by(40, n => "{label_of(n * 100)} Shot {n}\n").join("")
+}
+
+// The terminal counts its lines from 1.
+fn click(list_line: Int) -> Text {
+  line = lines_above_list + list_line + 1
+  "\x1b[<0;10;{line}M\x1b[<0;10;{line}m"
+}
+
+fn jump_among_shots(keys: Str) -> FrameNumber? {
+  var screen = Screen.new(shots())
+  _ = screen.press("{keys}\r")
+  screen.app.jump
+}
+
+test "Page Up and Page Down move by a screen less one row, and stop at the ends" {
+  expect jump_among_shots(page_down) == 400
+  expect jump_among_shots(page_down.repeat(3)) == 1200
+  expect jump_among_shots(page_down.repeat(3) + page_up) == 800
+  expect jump_among_shots(page_down.repeat(12)) == 3900
+  expect jump_among_shots(down + page_up) == 0
+}
+
+test "a click in a list that has scrolled chooses the row that's drawn there" {
+  expect jump_among_shots(page_down.repeat(3) + click(1)) == 900
+  expect jump_among_shots(down.repeat(50) + click(0)) == 3500
+}
+
+test "a row that's paged to is one of the matches, and not the marker at that position" {
+  // These are Shot 3, Shots 30 to 39, and then Shots 13 and 23.
+  expect jump_among_shots("shot 3{page_down}") == 3300
+  expect jump_among_shots("shot 3" + page_down.repeat(3)) == 2300
+}
+
+test "typing in a list that has scrolled brings its first row back into view" {
+  var screen = Screen.new(shots())
+  _ = screen.press(page_down.repeat(12))
+  expect ui.highlighted_text(screen.press("s")).starts_with("00:00:00;00  Shot 0 ")
+}
+
+test "paging does nothing if nothing matches, and doesn't get past a refusal that stands alone" {
+  expect jump_among_shots(each("zzz", "9999") + each(page_up, page_down)) is none
+}
+
+type ListHeight = Int where 2 <= it <= 12
+type Move = up | down | page_up | page_down | wheel_up | wheel_down | click(u8) | resize(ListHeight)
+
+test "after any moves in a list that scrolls, the chosen row is in view and Enter jumps to it" (
+  moves: List<Move>,
+) {
+  var screen = Screen.new(shots()), height = 5, chosen = 0
+  var frame = screen.press("")
+  for move in moves.first_items(30) {
+    (keys, wanted) = match move {
+      :up => (copy up, chosen - 1)
+      :down => (copy down, chosen + 1)
+      :page_up => (copy page_up, chosen - (height - 1))
+      :page_down => (copy page_down, chosen + (height - 1))
+      :wheel_up => (copy wheel_up, chosen - 1)
+      :wheel_down => (copy wheel_down, chosen + 1)
+      :click(drawn) => (click(drawn % height), shot_on_line(frame, drawn % height))
+      :resize(new_height) => {
+        height = new_height
+        screen.session.resize((60, lines_around_list + height))
+        (Text(), chosen)
+      }
+    }
+
+    chosen = wanted.clamp(0, 39)
+    frame = screen.press(keys)
+    expect ui.highlighted_text(frame).words().list()[1..] == ["Shot", "{chosen}", "{chosen * 100}"]
+  }
+
+  _ = screen.press("\r")
+  expect screen.app.jump is some(jump) and jump == chosen * 100
+}
+
+fn shot_on_line(frame: tui.Frame, list_line: Int) -> Int {
+  text = frame.text()
+  (_, after) = text.lines()[lines_above_list + list_line].cut_text("Shot ")
+  after?.words().first()?.to_int() else panic("no shot is drawn there")
 }
 
 test "a screen of any size can be drawn" (columns: u8, rows: u8) {
