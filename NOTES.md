@@ -27,7 +27,8 @@
   `5..` is five minutes. Without them, all the digits before the last six are the hours.
 - A typed timecode's row comes first: the markers on that frame, or else the frame itself, or else
   why it's refused. Below it are the markers that have those digits in order in their timecodes, or
-  that text in their names. So a marker named "101" is reached by `101` and then Down.
+  that text in their names. So a marker named "101" is reached by `101` and then Down. Text with a
+  long field or a fifth one, such as `102:03`, is only looked for in names.
 - A jump may go past the last marker, since the list doesn't say where the timeline ends.
 - Names match whatever their case or accents, and typed words match in any order.
 - When the text is a name, the matches are ranked in three groups. Words are parted by spaces or
@@ -37,10 +38,11 @@
      digit, of any script, doesn't count where another follows, so `1` begins "1A" but not "11".
   3. Every other match.
 - In the first two groups, the beginnings that matched are lit, in the earliest words that serve.
-  The rows below a timecode aren't grouped, even if it's refused.
 - Within a group, better matches go first, and names that match equally well go shortest first.
   Other ties, and the list with nothing typed, are in timeline order, and markers on one frame keep
   the file's order.
+- The rows below a timecode aren't grouped, even if it's refused. Better matches go first, and those
+  that match equally well go in timeline order, however long their names are.
 - Changing the text selects the first row again. Enter does nothing on a refusal or an empty list.
 - In the list, a timecode has four fields of two digits, with any of the three separators, and is
   always read as drop-frame. A name may be empty or repeated, and the list may be empty.

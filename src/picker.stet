@@ -63,7 +63,9 @@ fn look_up(markers: [Marker], text: Str) -> (Reading, List<Row>) {
 
   // A timecode that's refused still finds markers, such as "Take 45".
   digits = loose.digits(text) catch refusal {
-    return (:refused(refusal), [Row.refused(refusal)] + rows_of(search.by_letters(markers, text)))
+    // With its separators left in, it can only match names.
+    similar = search.by_timecode(markers, text, digits: text)
+    return (:refused(refusal), [Row.refused(refusal)] + rows_of(similar))
   }
 
   label = loose.read_label(text) catch refusal {

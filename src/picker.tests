@@ -133,6 +133,34 @@ test "the rows below a timecode aren't ranked by their words, even if it's refus
     == ["refused shape", "102:034", "Slate 102:03"]
 }
 
+test "rows below a timecode that match equally well go in timeline order, and not shortest first" {
+  // These are a frame, a field that's out of range, and a field that's too long.
+  typed = each("21", "45", "102:03")
+  list = """
+    00:00:09;00 Slate {typed}
+    00:00:07;00 Slate {typed} pickup
+    00:00:07;00 Slate {typed} again
+    00:00:03;00 Slate {typed} from the top
+    """
+  expect rows_for(typed, list)[1..]
+    == [" from the top", " pickup", " again", ""].map(ending => "Slate {typed}{ending}")
+}
+
+test "timecodes that match equally well go in timeline order, whatever they're called" {
+  list = "00:09:07;25 A\n00:03:07;25 Zoom out\n00:06:07;25 Mid"
+  expect rows_for("725", list) == ["frame 235", "Zoom out", "Mid", "A"]
+}
+
+test "below a timecode, a better match goes before an earlier one" {
+  list = "00:00:03;00 Slate 1 0 2 : 0 3\n00:00:09;00 Slate 102:03"
+  expect rows_for(each("102", "102:03"), list)[1..] == ["Slate 102:03", "Slate 1 0 2 : 0 3"]
+}
+
+test "names that match equally well and are as long go in timeline order, and then the file's" {
+  list = "00:00:09;00 Take A\n00:00:03;00 Take C\n00:00:03;00 Take B"
+  expect rows_for(each("", "take", "ake"), list) == ["Take C", "Take B", "Take A"]
+}
+
 fn words_in(text: Str) -> List<Str> {
   unicode.trim(text).split_in(ascii_set(" \t")).filter(word => not word.is_empty())
 }

@@ -36,7 +36,7 @@ pub fn by_name(markers: [Marker], typed: Str) -> List<Match> {
 
 // Returns the markers whose names have each typed word's letters, with the best first. Ties go to
 // the shorter name. The order of the typed words makes no difference.
-pub fn by_letters(markers: [Marker], typed: Str) -> List<Match> {
+fn by_letters(markers: [Marker], typed: Str) -> List<Match> {
   // A capital would make the query match case, and Caps Lock shouldn't hide a marker.
   query = fuzzy.query(unicode.lower_simple(typed))
   names = markers.map(marker => copy marker.name)
