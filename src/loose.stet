@@ -1,6 +1,8 @@
 // Reads a timecode as an editor types it: loose digits such as 10203, or fields such as 1:2:3.
 import ./timecode { Frames, Hours, Label, Minutes, Seconds, as_number }
 
+part proofs/loose
+
 pub const separators = ascii_set(":;.")
 const field_count = 4
 const digits_per_field = 2
@@ -13,8 +15,77 @@ pub table Refusal | message: Str {
   shape           | "a timecode has up to four fields of two digits"
 }
 
+// The spec functions below say what typed text means, and share nothing with the code that reads
+// it.
+spec fn is_separator(byte: u8) -> Bool { byte is ':' | ';' | '.' }
+
+spec fn separated(text: [u8]) -> List<List<u8>> { text.split_where(is_separator) }
+
+pub spec fn looks_like_timecode(text: [u8]) -> Bool {
+  (any byte in text { '0' <= byte <= '9' })
+    and every byte in text { '0' <= byte <= '9' or is_separator(byte) }
+}
+
+spec fn is_well_shaped(text: [u8]) -> Bool {
+  fields = separated(text)
+  fields.size == 1 or (fields.size <= 4 and every field in fields { field.size <= 2 })
+}
+
+// The number that's typed for a field, counting from the right: 0 for frames, up to 3 for hours.
+spec fn typed_field(text: [u8], place: Int) -> Int {
+  fields = separated(text)
+  if fields.size > 1 {
+    return value_of_digits(fields.get(fields.size - 1 - place) else [], 10)
+  }
+
+  // Loose digits go in pairs, and the hours have all that are left.
+  end = (text.size - 2 * place).clamp(0, text.size)
+  start = if place == 3 { 0 } else { max(end - 2, 0) }
+  value_of_digits(text[start..end], 10)
+}
+
+// Whether each of the label's fields is just what was typed for it, so that nothing is carried.
+pub spec fn spells(text: [u8], label: Label) -> Bool {
+  looks_like_timecode(text)
+    and is_well_shaped(text)
+    and label.frames == typed_field(text, 0)
+    and label.seconds == typed_field(text, 1)
+    and label.minutes == typed_field(text, 2)
+    and label.hours == typed_field(text, 3)
+}
+
+// Whether the text really has the fault that a refusal names.
+pub spec fn has_fault(text: [u8], refusal: Refusal) -> Bool {
+  match refusal {
+    :frames => is_well_shaped(text) and typed_field(text, 0) > 29
+    :seconds => is_well_shaped(text) and typed_field(text, 1) > 59
+    :minutes => is_well_shaped(text) and typed_field(text, 2) > 59
+    :hours => is_well_shaped(text) and typed_field(text, 3) > 23
+    :shape => not is_well_shaped(text)
+  }
+}
+
+spec fn all_digits(text: [u8]) -> Bool {
+  every byte in text { '0' <= byte <= '9' }
+}
+
+// Whether a number has each typed field in two decimal places of its own.
+spec fn has_typed_fields(number: Int, text: [u8]) -> Bool {
+  0 <= typed_field(text, 0) < 100
+    and 0 <= typed_field(text, 1) < 100
+    and 0 <= typed_field(text, 2) < 100
+    and 0 <= typed_field(text, 3)
+    and number
+      == typed_field(text, 3) * 1_000_000
+        + typed_field(text, 2) * 10_000
+        + typed_field(text, 1) * 100
+        + typed_field(text, 0)
+}
+
 // Anything else that's typed can only be a name.
 pub fn is_timecode(text: Str) -> Bool {
+  claim result == looks_like_timecode(text)
+
   text.bytes.any(byte => byte.is_digit())
     and text.bytes.all(byte => byte.is_digit() or separators.has(byte))
 }
@@ -22,6 +93,10 @@ pub fn is_timecode(text: Str) -> Bool {
 // Returns the label that was typed, which may be one that's skipped. Fails with a Refusal.
 pub fn read_label(text: Str) -> Label {
   require is_timecode(text)
+
+  // No text has a fault and also spells a label, so these say just when it's refused.
+  claim if succeeds { spells(text, result) }
+  claim if fails refusal { has_fault(text, refusal) }
 
   // These are all digits, so they only fail to parse if the number is huge.
   number = digits(text).to_int() else fail Refusal.hours
@@ -32,8 +107,18 @@ pub fn read_label(text: Str) -> Label {
 pub fn digits(text: Str) -> Text {
   require is_timecode(text)
 
-  fields = text.split_in(separators).list()
-  if fields.size == 1 { return text }
+  claim succeeds == is_well_shaped(text)
+  claim if fails refusal { refusal is :shape }
+  claim if succeeds { result.size > 0 and all_digits(result) }
+  claim if succeeds { has_typed_fields(value_of_digits(result, 10), text) }
+
+  fields = text.bytes.split_where(byte => separators.has(byte))
+  prove fields == separated(text)
+  proof fields_are_digits(text)
+  if fields.size == 1 {
+    proof loose_digits_have_their_fields(text)
+    return text
+  }
 
   // A longer field would spill into its neighbor.
   if fields.size > field_count or fields.any(field => field.size > digits_per_field) {
@@ -42,9 +127,16 @@ pub fn digits(text: Str) -> Text {
 
   var joined = ""
   for index, field in fields {
-    joined.add(field.pad_start(if index == 0 { 0 } else { digits_per_field }, '0'))
+    invariant all_digits(joined) and value_of_digits(joined, 10) == joined_value(fields[..index])
+    invariant if index == 0 { joined.size == 0 }
+    invariant if index > 1 { joined.size > 0 }
+
+    width = if index == 0 { 0 } else { digits_per_field }
+    proof padded_field_is_added(joined, field, width)
+    joined.add(field.utf8_lossy().pad_start(width, '0'))
   }
 
+  proof joined_fields_are_typed(text)
   joined
 }
 
