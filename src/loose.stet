@@ -157,3 +157,10 @@ fn label_from_number(number: Int) -> Label {
   hours = Hours.of(number / 1_000_000) else fail Refusal.hours
   Label { hours, minutes, seconds, frames }
 }
+
+// The harm to rule out: copying a timecode from the screen, and landing somewhere else.
+pub proof fn a_label_reads_back(label: Label) {
+  claim is_timecode(label.text()) and read_label(label.text()) == label
+
+  label_is_spelled_by_its_text(label)
+}

@@ -8,6 +8,14 @@ import ./timecode { FrameNumber, Label }
 // What the typed text was taken to mean. The label may be one that's skipped.
 pub type Reading = name | timecode(Label) | refused(Refusal)
 
+spec fn is_reading_of(reading: Reading, text: [u8]) -> Bool {
+  match reading {
+    :name => not loose.looks_like_timecode(text)
+    :timecode(label) => loose.spells(text, label)
+    :refused(refusal) => loose.looks_like_timecode(text) and loose.has_fault(text, refusal)
+  }
+}
+
 pub type Row =
   | marker(Match)
   // A typed timecode that has no marker.
@@ -52,6 +60,19 @@ pub fn Picker.search(edit self, typed: Str) {
   // Whatever the markers are, a timecode leads to its own frame, and a refused one leads nowhere.
   claim if @reading is :timecode(label) { @destination() == some(label.snapped().frame_number()) }
   claim if @reading is :refused(_) { @destination() is none }
+
+  // The same, from the text itself, so that no slip in reading it can move the jump.
+  spec text = unicode.trim(typed)
+  claim is_reading_of(@reading, text)
+  claim every label: Label {
+    if loose.spells(text, label) { @destination() == some(label.snapped().frame_number()) }
+  }
+
+  claim if loose.looks_like_timecode(text) and @destination() is not none {
+    @reading is :timecode(label) and loose.spells(text, label)
+  }
+
+  claim @typed == typed and @selected == 0 and @markers == old @markers
 
   @typed = typed
   @selected = 0

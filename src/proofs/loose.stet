@@ -80,3 +80,40 @@ proof fn joined_fields_are_typed(text: [u8]) {
 
   prove every field in fields { value_of_digits(field, 10) < 100 } by { short_field_value(field) }
 }
+
+proof fn padded_pair(number: Int) {
+  require 0 <= number < 100
+
+  spec pair = zero_padded(number, 2)
+  claim pair.size == 2 and all_digits(pair) and value_of_digits(pair, 10) == number
+
+  number_reads_back(number, 2)
+}
+
+proof fn first_field_splits_off(field: [u8], separator: u8, rest: [u8]) {
+  require all_digits(field), is_separator(separator)
+  claim separated(field + [separator] + rest) == [field] + separated(rest)
+
+  find_at(field + [separator] + rest, is_separator, field.size)
+}
+
+proof fn label_is_spelled_by_its_text(label: Label) {
+  claim spells(label.text(), label)
+
+  hours = zero_padded(label.hours, 2)
+  minutes = zero_padded(label.minutes, 2)
+  seconds = zero_padded(label.seconds, 2)
+  frames = zero_padded(label.frames, 2)
+  padded_pair(label.hours)
+  padded_pair(label.minutes)
+  padded_pair(label.seconds)
+  padded_pair(label.frames)
+  from_seconds = seconds + [';'] + frames
+  from_minutes = minutes + [':'] + from_seconds
+  prove label.text().bytes == hours + [':'] + from_minutes
+  first_field_splits_off(hours, ':', from_minutes)
+  first_field_splits_off(minutes, ':', from_seconds)
+  first_field_splits_off(seconds, ';', frames)
+  prove separated(frames) == [frames]
+  prove separated(label.text()) == [hours, minutes, seconds, frames]
+}
