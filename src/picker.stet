@@ -4,6 +4,7 @@ import ./loose { Refusal }
 import ./markers { Marker }
 import ./search { Match }
 import ./timecode { FrameNumber, Label }
+import ./words
 
 // What the typed text was taken to mean. The label may be one that's skipped.
 pub type Reading = name | timecode(Label) | refused(Refusal)
@@ -29,6 +30,11 @@ pub fn Row.destination(self) -> FrameNumber? {
     :frame(frame) => frame
     :refused(_) => none
   }
+}
+
+// The markers that have rows, from the top down.
+spec fn listed(rows: [Row]) -> [Marker] {
+  rows.flat_map(row => if row is :marker(found) { [found.marker] } else { [] })
 }
 
 pub type Picker {
@@ -72,6 +78,22 @@ pub fn Picker.search(edit self, typed: Str) {
     @reading is :timecode(label) and loose.spells(text, label)
   }
 
+  // A name has a row for each of its matches, in their order.
+  claim if @reading is :name {
+    listed(@rows) == search.markers_of(search.by_name(@markers, text))
+  }
+
+  // If a marker with the very name that was typed is listed, Enter leads to one with that name.
+  claim if @reading is :name and not words.split(text).is_empty() {
+    every row in @rows {
+      if row is :marker(found) and search.is_whole_name(text, found.marker.name) {
+        @rows[0] is :marker(first)
+          and search.is_whole_name(text, first.marker.name)
+          and @destination() == some(first.marker.frame)
+      }
+    }
+  }
+
   claim @typed == typed and @selected == 0 and @markers == old @markers
 
   @typed = typed
@@ -108,4 +130,8 @@ fn rows_at(markers: [Marker], frame: FrameNumber, digits: Str) -> List<Row> {
   rows_of(here.map(marker => search.exact(marker, digits)))
 }
 
-fn rows_of(matches: [Match]) -> List<Row> { matches.map(found => Row.marker(found)) }
+fn rows_of(matches: [Match]) -> List<Row> {
+  claim listed(result) == search.markers_of(matches)
+
+  matches.map(found => Row.marker(found))
+}

@@ -11,9 +11,45 @@ const digit_offsets: [Size; 8] = [0, 1, 3, 4, 6, 7, 9, 10]
 // The lists hold the byte offsets of the characters that matched.
 pub data Match { marker: Marker, lit_in_label: List<Size> = [], lit_in_name: List<Size> = [] }
 
+pub spec fn markers_of(matches: [Match]) -> [Marker] { matches.map(found => found.marker) }
+
+// Whether a name is the typed words, apart from case, accents and spacing. This is for claims.
+pub fn is_whole_name(typed: Str, name: Str) -> Bool {
+  words.are_same(words.split(typed), words.split(name))
+}
+
+// The group that a matching name belongs in. This is for claims too.
+fn group_of(typed: Str, name: Str) -> Int {
+  if is_whole_name(typed, name) { return 1 }
+  if words.match_beginnings(words.split(typed), words.split(name)) is none { 3 } else { 2 }
+}
+
+spec fn in_group(group: Int, typed: Str, markers: [Marker]) -> [Marker] {
+  markers.filter(marker => group_of(typed, marker.name) == group)
+}
+
 // Returns the same markers as `by_letters`, in three groups that each keep its order: names that
 // are the typed words, names with words that they begin in order, and the rest.
 pub fn by_name(markers: [Marker], typed: Str) -> List<Match> {
+  spec matched = markers_of(by_letters(markers, typed))
+  spec has_words = not words.split(typed).is_empty()
+  claim markers_of(result)
+    == if has_words {
+      in_group(1, typed, matched) + in_group(2, typed, matched) + in_group(3, typed, matched)
+    } else {
+      matched
+    }
+
+  // Grouping loses and repeats no match.
+  claim is_permutation(markers_of(result), matched)
+
+  // No other name comes before one that was typed in full.
+  claim if has_words {
+    every found in result {
+      if is_whole_name(typed, found.marker.name) { is_whole_name(typed, result[0].marker.name) }
+    }
+  }
+
   matches = by_letters(markers, typed)
   typed_words = words.split(typed)
 
@@ -21,7 +57,21 @@ pub fn by_name(markers: [Marker], typed: Str) -> List<Match> {
   if typed_words.is_empty() { return matches }
 
   var whole = List<Match>(), begun = List<Match>(), rest = List<Match>()
-  for found in take matches {
+  for index, found in take matches {
+    invariant markers_of(whole) == in_group(1, typed, matched[..index])
+    invariant markers_of(begun) == in_group(2, typed, matched[..index])
+    invariant markers_of(rest) == in_group(3, typed, matched[..index])
+    invariant every marker: Marker {
+      markers_of(whole).count_of(marker)
+          + markers_of(begun).count_of(marker)
+          + markers_of(rest).count_of(marker)
+        == matched[..index].count_of(marker)
+    }
+
+    invariant every other in whole { is_whole_name(typed, other.marker.name) }
+    invariant every other in begun { not is_whole_name(typed, other.marker.name) }
+    invariant every other in rest { not is_whole_name(typed, other.marker.name) }
+
     name_words = words.split(found.marker.name)
     if words.match_beginnings(typed_words, name_words) is some(lit_in_name) {
       edit group = if words.are_same(typed_words, name_words) { whole } else { begun }
@@ -31,6 +81,7 @@ pub fn by_name(markers: [Marker], typed: Str) -> List<Match> {
     }
   }
 
+  prove markers_of(whole + begun + rest) == markers_of(whole) + markers_of(begun) + markers_of(rest)
   whole + begun + rest
 }
 

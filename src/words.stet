@@ -18,7 +18,13 @@ pub fn split(text: Str) -> List<Word> {
   words
 }
 
+pub spec fn same_words(typed: [Word], name: [Word]) -> Bool {
+  typed.size == name.size and every index, word in typed { word.folded == name[index].folded }
+}
+
 pub fn are_same(typed: [Word], name: [Word]) -> Bool {
+  claim result == same_words(typed, name)
+
   if typed.size != name.size { return false }
   for index, word in typed {
     if word.folded != name[index].folded { return false }
@@ -30,8 +36,12 @@ pub fn are_same(typed: [Word], name: [Word]) -> Bool {
 // If each typed word begins a word of the name, a later one each time, returns the byte offsets of
 // the characters in those beginnings. It takes the earliest words that serve.
 pub fn match_beginnings(typed: [Word], name: [Word]) -> List<Size>? {
+  claim if same_words(typed, name) { result is not none }
+
   var offsets = List<Size>(), next = 0
-  for beginning in typed {
+  for index, beginning in typed {
+    invariant if same_words(typed, name) { next == index }
+
     found = next + try name[next..].find_where(word => word.begins_with(beginning))
     offsets.extend(name[found].offsets_of(beginning))
     next = found + 1
