@@ -20,8 +20,16 @@ pub fn Problem.message(self) -> Text {
   }
 }
 
+pub spec fn in_timeline_order(markers: [Marker]) -> Bool {
+  every later in 0..markers.size {
+    every earlier in 0..later { markers[earlier].frame <= markers[later].frame }
+  }
+}
+
 // Returns the markers in timeline order. Fails at the first line that's wrong.
 pub fn parse(text: Str) -> List<Marker> {
+  claim if succeeds { in_timeline_order(result) }
+
   var markers = List<Marker>()
   for index, untrimmed in text.trim_prefix(byte_order_mark).lines() {
     line = untrimmed.trim()

@@ -1,7 +1,7 @@
 // The picker's state: what's typed, the rows that it brings up, and which one is selected.
 import unicode
 import ./loose { Refusal }
-import ./markers { Marker }
+import ./markers { Marker, in_timeline_order }
 import ./search { Match }
 import ./timecode { FrameNumber, Label }
 import ./words
@@ -40,16 +40,20 @@ spec fn listed(rows: [Row]) -> [Marker] {
 pub type Picker {
   pub readonly markers: List<Marker>,
   pub readonly typed: Text = "",
-  pub readonly reading: Reading = :name,
-  pub readonly rows: List<Row> = [],
+  pub readonly reading: Reading,
+  pub readonly rows: List<Row>,
   pub readonly selected: Size = 0,
 }
   claim @selected < @rows.size or @selected == 0
 
+  // The rows are never stale, so what `look_up` claims is true of any picker.
+  claim (@reading, @rows) == look_up(@markers, unicode.trim(@typed))
+
 pub fn Picker.new(take markers: List<Marker>) -> Picker {
-  var picker = Picker { markers }
-  picker.search("")
-  picker
+  claim result.markers == markers and result.typed == "" and result.selected == 0
+
+  (reading, rows) = look_up(markers, "")
+  Picker { markers, reading, rows }
 }
 
 // The frame that Enter would jump to.
@@ -101,7 +105,30 @@ pub fn Picker.search(edit self, typed: Str) {
   (@reading, @rows) = look_up(@markers, unicode.trim(typed))
 }
 
+// Whether these rows have each marker that matches a timecode once, and no others, in their ranks.
+spec fn lists_similar(rows: [Marker], markers: [Marker], text: Str, digits: Str) -> Bool {
+  is_permutation(
+    rows,
+    markers.filter(marker => search.timecode_score(marker, text, digits) is not none),
+  ) and if in_timeline_order(markers) { search.is_ranked(rows, text, digits) }
+}
+
 fn look_up(markers: [Marker], text: Str) -> (Reading, List<Row>) {
+  // The markers on a typed frame come first, and then the others that match.
+  claim if result.0 is :timecode(label) {
+    frame = label.snapped().frame_number()
+    here = markers.filter(marker => marker.frame == frame)
+    others = markers.filter(marker => marker.frame != frame)
+    here.is_prefix_of(listed(result.1))
+      and lists_similar(listed(result.1)[here.size..], others, text, loose.digits(text))
+      and if in_timeline_order(markers) { in_timeline_order(others) }
+  }
+
+  claim if result.0 is :refused(:shape) { lists_similar(listed(result.1), markers, text, text) }
+  claim if result.0 is :refused(refusal) and refusal is not :shape {
+    lists_similar(listed(result.1), markers, text, loose.digits(text))
+  }
+
   if not loose.is_timecode(text) { return (:name, rows_of(search.by_name(markers, text))) }
 
   // A timecode that's refused still finds markers, such as "Take 45".
@@ -118,12 +145,21 @@ fn look_up(markers: [Marker], text: Str) -> (Reading, List<Row>) {
 
   frame = label.snapped().frame_number()
   similar = search.by_timecode(markers.filter(marker => marker.frame != frame), text, digits)
-  (:timecode(label), rows_at(markers, frame, digits) + rows_of(similar))
+  rows = rows_at(markers, frame, digits) + rows_of(similar)
+  spec here = markers.filter(marker => marker.frame == frame)
+  prove listed(rows) == here + search.markers_of(similar)
+  prove listed(rows)[here.size..] == search.markers_of(similar)
+  prove if in_timeline_order(markers) {
+    in_timeline_order(markers.filter(marker => marker.frame != frame))
+  }
+
+  (:timecode(label), rows)
 }
 
 // Returns the markers at a typed frame, or else the frame itself.
 fn rows_at(markers: [Marker], frame: FrameNumber, digits: Str) -> List<Row> {
   claim result.size > 0 and result[0].destination() == some(frame)
+  claim listed(result) == markers.filter(marker => marker.frame == frame)
 
   here = markers.filter(marker => marker.frame == frame)
   if here.is_empty() { return [:frame(frame)] }

@@ -1,7 +1,7 @@
 // Ranks markers by what's typed, and says which of their characters matched.
 import unicode
 import extra/fuzzy
-import ./markers { Marker }
+import ./markers { Marker, in_timeline_order }
 import ./timecode { FrameNumber, label_of }
 import ./words
 
@@ -95,13 +95,53 @@ fn by_letters(markers: [Marker], typed: Str) -> List<Match> {
     .map(index => Match { marker: markers[index], lit_in_name: query.match_offsets(names[index]) })
 }
 
+// The better of a marker's two scores for a timecode, if it has either. This is for claims.
+pub fn timecode_score(marker: Marker, typed: Str, digits: Str) -> Int? {
+  in_name = fuzzy.query(typed).score(marker.name)
+  in_label = fuzzy.query(digits).score(label_digits(marker.frame)) else return in_name
+  max(in_label, in_name else in_label)
+}
+
+// Better matches go first, and those that match equally well go in timeline order.
+pub spec fn is_ranked(markers: [Marker], typed: Str, digits: Str) -> Bool {
+  every below in 0..markers.size {
+    every above in 0..below {
+      timecode_score(markers[above], typed, digits) is some(better)
+        and timecode_score(markers[below], typed, digits) is some(worse)
+        and (better > worse or (better == worse and markers[above].frame <= markers[below].frame))
+    }
+  }
+}
+
 // Returns the markers that have a typed timecode's digits in their labels, or its text in their
 // names, with the best first. Ties keep their order.
 pub fn by_timecode(markers: [Marker], typed: Str, digits: Str) -> List<Match> {
+  claim is_permutation(
+    markers_of(result),
+    markers.filter(marker => timecode_score(marker, typed, digits) is not none),
+  )
+  claim if in_timeline_order(markers) { is_ranked(markers_of(result), typed, digits) }
+
   label_query = fuzzy.query(digits)
   name_query = fuzzy.query(typed)
   var scored = List<(Int, Match)>()
-  for marker in markers {
+  for index, marker in markers {
+    invariant scored.map(entry => entry.1.marker)
+      == markers[..index].filter(other => timecode_score(other, typed, digits) is not none)
+    invariant every entry in scored {
+      timecode_score(entry.1.marker, typed, digits) == some(entry.0)
+    }
+
+    invariant if in_timeline_order(markers) {
+      in_timeline_order(scored.map(entry => entry.1.marker))
+    }
+
+    invariant if in_timeline_order(markers) {
+      every entry in scored {
+        every later in index..markers.size { entry.1.marker.frame <= markers[later].frame }
+      }
+    }
+
     shown = label_digits(marker.frame)
     scores = [label_query.score(shown), name_query.score(marker.name)]
     best = scores.filter_map(score => score).max() else continue
@@ -110,7 +150,32 @@ pub fn by_timecode(markers: [Marker], typed: Str, digits: Str) -> List<Match> {
     scored.push((best, Match { marker, lit_in_label, lit_in_name }))
   }
 
-  scored.sort_by_int(entry => -entry.0)
+  spec unsorted = scored
+  prove if in_timeline_order(markers) {
+    every j in 0..scored.size {
+      every i in 0..j { scored[i].1.marker.frame <= scored[j].1.marker.frame }
+    }
+  }
+
+  scored.sort_by_int(entry => -1 - entry.0)  // Unlike a plain minus, this can't overflow.
+  prove every entry in scored {
+    timecode_score(entry.1.marker, typed, digits) == some(entry.0)
+  }
+
+  prove every j in 0..scored.size {
+    every i in 0..j { scored[i].0 >= scored[j].0 }
+  }
+
+  prove if in_timeline_order(markers) {
+    every j in 0..scored.size {
+      every i in 0..j {
+        if scored[i].0 == scored[j].0 { scored[i].1.marker.frame <= scored[j].1.marker.frame }
+      }
+    }
+  }
+
+  proof permutation_map(scored, unsorted, entry => entry.1.marker)
+  prove markers_of(scored.map(entry => entry.1)) == scored.map(entry => entry.1.marker)
   scored.map(entry => entry.1)
 }
 
