@@ -38,6 +38,15 @@ fn load(path: Path) -> List<Marker> {
 
 // Returns the frame that was chosen, or none if the user canceled.
 fn pick(take list: List<Marker>) -> FrameNumber? {
+  proved require markers.in_timeline_order(list)
+
+  // Ctrl-C or a signal never gives a frame.
+  claim if succeeds and result is not none {
+    any ui.run<App>(_, _, _) returned ending { ending is :quit }
+  }
+
+  claim if succeeds and result is not none { Signals.exit_with_signal never called }
+
   var app = App { picker: Picker.new(list) }
 
   // The screen goes to the terminal even if the frame number is going to a player.
@@ -61,6 +70,15 @@ fn pick(take list: List<Marker>) -> FrameNumber? {
 }
 
 fn main() -> u8 {
+  // It prints the frame that was chosen, once, or else nothing, and the exit code says which.
+  claim before Console.print(line) {
+    any pick(_) returned some(frame) { line == "{frame}" }
+  }
+
+  claim Console.print.calls.size == if result == 0 and pick called { 1 } else { 0 }
+  claim if any pick(_) returned jump { jump is not none } { result == 0 }
+  claim never uses Stdout except [Console.print, pick, cli.read, cli.report]
+
   options = cli.read<Options>("jumper") catch e { return cli.report(e) }
   jump = pick(load(options.file.path())) catch failure {
     return io.report(1, "jumper: {failure.message}")

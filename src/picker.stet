@@ -57,10 +57,23 @@ pub fn Picker.new(take markers: List<Marker>) -> Picker {
 }
 
 // The frame that Enter would jump to.
-pub fn Picker.destination(self) -> FrameNumber? { (try @rows.get(@selected)).destination() }
+pub fn Picker.destination(self) -> FrameNumber? {
+  claim result == match @rows.get(@selected) {
+    some(:marker(found)) => some(found.marker.frame)
+    some(:frame(frame)) => some(frame)
+    else => none
+  }
+
+  (try @rows.get(@selected)).destination()
+}
 
 pub fn Picker.select(edit self, row: Size) {
   require row < @rows.size or row == 0
+
+  claim @selected == row
+    and @rows == old @rows
+    and @typed == old @typed
+    and @markers == old @markers
 
   @selected = row
 }

@@ -16,6 +16,9 @@ pub data App { picker: Picker, jump: FrameNumber? = none }
 
 // This runs again after every key, so change the state only in response to one.
 pub fn show(edit app: App) {
+  // A jump is only ever to the selected row.
+  claim app.jump == old app.jump or (app.jump is not none and app.jump == app.picker.destination())
+
   ui.panel("Jump to", height: :fill, padding: (1, 0), () => {
     is_entered = search_field(edit app.picker)
     status_line(app.picker)
