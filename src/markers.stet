@@ -43,12 +43,18 @@ pub fn parse(text: Str) -> List<Marker> {
 }
 
 fn parse_line(line: Str) -> Marker {
+  // A marker is on the very frame whose label was written, so it's never snapped.
+  claim if succeeds {
+    loose.spells(line.bytes[..line.find_in(blank) else line.size], timecode.label_of(result.frame))
+  }
+
   timecode_end = line.find_in(blank) else line.size
   written = line[..timecode_end]
   if not is_full_timecode(written) { fail Problem.no_timecode }
 
   label = loose.read_label(written) catch refusal { fail Problem.out_of_range(refusal) }
   if label.is_skipped() { fail Problem.skipped(label) }
+  proof timecode.a_label_survives_the_round_trip(label)
   Marker { frame: label.frame_number(), name: line[timecode_end..].trim() }
 }
 
