@@ -211,3 +211,15 @@ test "every scene and take is reached by its name" {
     [1, 2, 11, 12].map(number => "Scene {scene} take {number}")
   }))
 }
+
+// The proof that a whole name comes first needs the matcher to find that name.
+test "a whole name is found whatever character is in it" {
+  set_time_limit(120s)
+  for code in 0x21..0x2_0000 {
+    char = Char.of(u32(code)) else continue
+    name = "Ta{char}Ke"
+    var picker = Picker.new([Marker { frame: 0, name: "{name}s" }, Marker { frame: 1, name }])
+    picker.search(name)
+    expect picker.destination() == 1
+  }
+}

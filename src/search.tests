@@ -95,6 +95,23 @@ test "a name is listed once if it has the typed letters in order, and they're li
   }
 }
 
+// The matcher uses other code for a list of 256 names or more, and for a name that isn't ASCII.
+test "in a long list, every match is listed once, even if names and frames repeat" {
+  list = List.filled_by(1000, n => {
+    Marker { frame: n / 4, name: "{["Shot", "Zoë's shot"][n / 2 % 2]} {n / 8}" }
+  })
+
+  typed = each("", "shot", "t1", "ht12", "z7")
+  expect in_order(by_name(list, typed).map(hit => hit.marker))
+    == in_order(list.filter(marker => has_in_order(marker.name.lower_ascii(), typed)))
+}
+
+test "scattered letters and digits are lit in a name that isn't ASCII" {
+  list = markers.parse("00:00:00;00 Été à Łódź 4½ 7")
+  expect by_name(list, "td").map(describe) == ["00:00:00;00 É[t]é à Łó[d]ź 4½ 7"]
+  expect by_timecode(list, "47", "47").map(describe) == ["00:00:00;00 Été à Łódź [4]½ [7]"]
+}
+
 test "a marker is listed once if it has the typed digits in order, and they're lit" (
   drawn: List<(FrameNumber, List<u8>)>,
   keys: List<u8>,
