@@ -113,7 +113,6 @@ pub fn digits(text: Str) -> Text {
   claim if succeeds { has_typed_fields(value_of_digits(result, 10), text) }
 
   fields = text.bytes.split_where(byte => separators.has(byte))
-  prove fields == separated(text)
   proof fields_are_digits(text)
   if fields.size == 1 {
     proof loose_digits_have_their_fields(text)
@@ -128,8 +127,6 @@ pub fn digits(text: Str) -> Text {
   var joined = ""
   for index, field in fields {
     invariant all_digits(joined) and value_of_digits(joined, 10) == joined_value(fields[..index])
-    invariant if index == 0 { joined.size == 0 }
-    invariant if index > 1 { joined.size > 0 }
 
     width = if index == 0 { 0 } else { digits_per_field }
     proof padded_field_is_added(joined, field, width)

@@ -160,7 +160,6 @@ fn look_up(markers: [Marker], text: Str) -> (Reading, List<Row>) {
   similar = search.by_timecode(markers.filter(marker => marker.frame != frame), text, digits)
   rows = rows_at(markers, frame, digits) + rows_of(similar)
   spec here = markers.filter(marker => marker.frame == frame)
-  prove listed(rows) == here + search.markers_of(similar)
   prove listed(rows)[here.size..] == search.markers_of(similar)
   prove if in_timeline_order(markers) {
     in_timeline_order(markers.filter(marker => marker.frame != frame))

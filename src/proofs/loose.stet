@@ -32,23 +32,16 @@ proof fn last_pair_splits_off(text: [u8], end: Int) {
   claim value_of_digits(text[..end], 10)
     == value_of_digits(text[..start], 10) * 100 + value_of_digits(text[start..end], 10)
   claim value_of_digits(text[start..end], 10) < 100
-
-  short_field_value(text[start..end])
-  if end >= 2 {
-    prove value_of_digits(text[..end], 10)
-      == value_of_digits(text[..end - 1], 10) * 10 + digit_of(text[end - 1])
-    prove value_of_digits(text[..end - 1], 10)
-      == value_of_digits(text[..end - 2], 10) * 10 + digit_of(text[end - 2])
-  }
 }
 
 proof fn loose_digits_have_their_fields(text: [u8]) {
   require all_digits(text), separated(text).size == 1
   claim has_typed_fields(value_of_digits(text, 10), text)
 
+  // The frames come off first, then the seconds and the minutes, which leaves the hours.
   last_pair_splits_off(text, text.size)
   last_pair_splits_off(text, max(text.size - 2, 0))
-  last_pair_splits_off(text, max(text.size - 4, 0))
+  last_pair_splits_off(text, max(text.size - 4, 0))  // The prover could find this one by itself.
 }
 
 proof fn padded_field_is_added(joined: [u8], field: [u8], width: Int) {
@@ -59,16 +52,6 @@ proof fn padded_field_is_added(joined: [u8], field: [u8], width: Int) {
   claim all_digits(longer)
   claim value_of_digits(longer, 10)
     == value_of_digits(joined, 10) * 100 + value_of_digits(field, 10)
-
-  prove field.char_count() == field.size
-  if width == 2 {
-    prove longer[..joined.size] == joined
-    last_pair_splits_off(longer, longer.size)
-    short_field_value(field)
-    short_field_value(longer[joined.size..])
-  } else {
-    prove longer == field
-  }
 }
 
 proof fn joined_fields_are_typed(text: [u8]) {
@@ -86,15 +69,11 @@ proof fn padded_pair(number: Int) {
 
   spec pair = zero_padded(number, 2)
   claim pair.size == 2 and all_digits(pair) and value_of_digits(pair, 10) == number
-
-  number_reads_back(number, 2)
 }
 
 proof fn first_field_splits_off(field: [u8], separator: u8, rest: [u8]) {
   require all_digits(field), is_separator(separator)
   claim separated(field + [separator] + rest) == [field] + separated(rest)
-
-  find_at(field + [separator] + rest, is_separator, field.size)
 }
 
 proof fn label_is_spelled_by_its_text(label: Label) {
