@@ -16,6 +16,11 @@ test "comments, blank lines, tabs, colons and a Windows file are all accepted" {
     == [Marker { frame: 30, name: "Café  #2" }]
 }
 
+test "lines may end with a carriage return alone" {
+  expect parse(each("", "# Reel 1\r") + "00:00:01;00 Slate\r00:00:03;00 Credits\r")
+    == [Marker { frame: 30, name: "Slate" }, Marker { frame: 90, name: "Credits" }]
+}
+
 test "a marker needs no name, and a list needs no markers" {
   expect parse("00:00:00;05") == [Marker { frame: 5, name: "" }]
   expect parse("").is_empty()
