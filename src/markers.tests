@@ -47,3 +47,36 @@ test "no text makes the parser panic" (text: Text) {
   _ = problem_in(text)
   _ = problem_in("00:00:00;00{text}")
 }
+
+table LineEnd | text: Str {
+  unix        | "\n"
+  windows     | "\r\n"
+  classic_mac | "\r"
+}
+
+type Line = marker(FrameNumber) | unnamed(FrameNumber) | comment | spaces
+
+test "each line counts by itself, however it ends, so no marker or mistake is hidden" (
+  lines: List<(Line, LineEnd)>,
+) {
+  var text = "", expected = List<Marker>()
+  for index, (line, ending) in lines {
+    match line {
+      :marker(frame) => {
+        text.add("{timecode.label_of(frame)} Shot {index}")
+        expected.push(Marker { frame, name: "Shot {index}" })
+      }
+      :unnamed(frame) => {
+        text.add("{timecode.label_of(frame)}")
+        expected.push(Marker { frame, name: "" })
+      }
+      :comment => text.add("# 00:00:00;00 Cut")
+      :spaces => text.add(" \t")
+    }
+
+    text.add(ending.text)
+  }
+
+  expect parse(text) == expected.sorted_by(marker => marker.frame)
+  expect parse("{text}Mistake") fails BadLine { line_number, .. } and line_number == lines.size + 1
+}
