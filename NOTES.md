@@ -48,4 +48,5 @@
   always read as drop-frame. A name may be empty or repeated, and the list may be empty.
 - The list is plain lines, and no editing program's own export is read. A skipped label in it is
   refused and never snapped, since it suggests that the list isn't drop-frame.
+- A line of the list ends with LF, CR LF or CR alone, and they may be mixed.
 - The first line of the list that's wrong is reported with its number, and the picker doesn't open.

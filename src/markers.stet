@@ -30,8 +30,11 @@ pub spec fn in_timeline_order(markers: [Marker]) -> Bool {
 pub fn parse(text: Str) -> List<Marker> {
   claim if succeeds { in_timeline_order(result) }
 
+  // `lines` doesn't end a line at a carriage return that stands alone.
+  with_line_feeds = text.replace("\r\n", "\n").replace("\r", "\n")
+
   var markers = List<Marker>()
-  for index, untrimmed in text.trim_prefix(byte_order_mark).lines() {
+  for index, untrimmed in with_line_feeds.trim_prefix(byte_order_mark).lines() {
     line = untrimmed.trim()
     if line.is_empty() or line.starts_with("#") { continue }
     marker = parse_line(line) catch problem { fail BadLine { line_number: index + 1, problem } }
