@@ -117,6 +117,14 @@ test "a whole name may differ in case and spacing, and all of its words are lit"
     and found.lit_in_name == [0, 1, 2, 3, 4, 6, 7, 9, 10, 11, 12, 14]
 }
 
+test "of two names that differ only in their marks, each leads to its own marker" {
+  // After the first pair, these are: bus and pass, tomorrow and total, and rice and news.
+  (first, second) = each(("Resume", "Résumé"), ("バス", "パス"), ("कल", "कुल"), ("ข้าว", "ข่าว"))
+  list = "00:00:01;00 {first}\n00:00:02;00 {second}"
+  expect rows_for(first, list) == [first, second]
+  expect rows_for(second, list) == [second, first]
+}
+
 test "a name whose words begin with the typed ones, in order, comes before other matches" {
   expect after_typing("sc 2 t 1", takes).destination() == 900
   expect frames_for("scene 3 take 4") == [1800, 2098]
