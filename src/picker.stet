@@ -111,6 +111,15 @@ pub fn Picker.search(edit self, typed: Str) {
     }
   }
 
+  // And if it has the very accents that were typed, so has the one that Enter leads to.
+  claim if @reading is :name and not words.split(text).is_empty() {
+    every row in @rows {
+      if row is :marker(found) and search.is_spelled_as_typed(text, found.marker.name) {
+        @rows[0] is :marker(first) and search.is_spelled_as_typed(text, first.marker.name)
+      }
+    }
+  }
+
   claim @typed == typed and @selected == 0 and @markers == old @markers
 
   @typed = typed

@@ -1,5 +1,3 @@
-import extra/fuzzy
-
 const reel = """
   00:01:00;02 Titles
   00:01:02;03 Interview
@@ -173,18 +171,10 @@ fn words_in(text: Str) -> List<Str> {
   unicode.trim(text).split_in(ascii_set(" \t")).filter(word => not word.is_empty())
 }
 
-// Two words that match each other can only differ in case and accents.
-fn is_same_name(first: Str, second: Str) -> Bool {
-  these = words_in(first)
-  those = words_in(second)
-  if these.size != those.size { return false }
-  for index, word in these {
-    for (typed, name) in [(word, those[index]), (those[index], word)] {
-      if fuzzy.query(unicode.lower_simple(typed)).score(name) is none { return false }
-    }
-  }
-
-  true
+// What a reader can tell two names apart by, other than case.
+fn as_read(name: Str) -> List<Text> {
+  visible = name.chars.filter(char => not unicode.is_default_ignorable(char))
+  words_in(visible.map(char => "{char}").join("")).map(word => unicode.nfd(unicode.fold_full(word)))
 }
 
 // Types each marker's name in turn.
@@ -196,7 +186,7 @@ fn expect_names_lead_to_their_markers(names: [Text]) {
   for name in names {
     picker.search(name)
     if name.chars.all(char => char.is_space()) or picker.reading is not :name { continue }
-    expect picker.destination() is some(frame) and is_same_name(names[frame], name)
+    expect picker.destination() is some(frame) and as_read(names[frame]) == as_read(name)
   }
 }
 
@@ -218,6 +208,17 @@ test "every scene and take is reached by its name" {
   expect_names_lead_to_their_markers([1, 2, 11, 12, 21].flat_map(scene => {
     [1, 2, 11, 12].map(number => "Scene {scene} take {number}")
   }))
+}
+
+test "a name with any mark and the same name without it each lead to their own marker" {
+  for code in 0x80..0x2_0000 {
+    char = Char.of(u32(code)) else continue
+    if unicode.category(char) is :nonspacing_mark {
+      expect_names_lead_to_their_markers(["Ta{char}ke", "Take", "Tak{char}e"])
+    } else if unicode.nfd("{char}").chars.first() is some(bare) and bare != char {
+      expect_names_lead_to_their_markers(["Ta{char}ke", "Ta{bare}ke"])
+    }
+  }
 }
 
 // The proof that a whole name comes first needs the matcher to find that name.

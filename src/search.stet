@@ -18,6 +18,11 @@ pub fn is_whole_name(typed: Str, name: Str) -> Bool {
   words.are_same(words.split(typed), words.split(name))
 }
 
+// Whether it has the typed accents too. This is for claims as well.
+pub fn is_spelled_as_typed(typed: Str, name: Str) -> Bool {
+  words.are_spelled_alike(words.split(typed), words.split(name))
+}
+
 // The group that a matching name belongs in. This is for claims too.
 fn group_of(typed: Str, name: Str) -> Int {
   if is_whole_name(typed, name) { return 1 }
@@ -47,6 +52,15 @@ pub fn by_name(markers: [Marker], typed: Str) -> List<Match> {
   claim if has_words {
     every found in result {
       if is_whole_name(typed, found.marker.name) { is_whole_name(typed, result[0].marker.name) }
+    }
+  }
+
+  // Nor does one with other accents come before one that has just those that were typed.
+  claim if has_words {
+    every found in result {
+      if is_spelled_as_typed(typed, found.marker.name) {
+        is_spelled_as_typed(typed, result[0].marker.name)
+      }
     }
   }
 

@@ -33,6 +33,15 @@ pub fn are_same(typed: [Word], name: [Word]) -> Bool {
   true
 }
 
+// Whether they're the same words with the same accents and other marks. Case still doesn't count.
+pub fn are_spelled_alike(typed: [Word], name: [Word]) -> Bool {
+  claim if result { same_words(typed, name) }
+
+  are_same(typed, name) and typed.map(Word.spelling) == name.map(Word.spelling)
+}
+
+fn Word.spelling(self) -> Text { unicode.name_key(@written) }
+
 // If each typed word begins a word of the name, a later one each time, returns the byte offsets of
 // the characters in those beginnings. It takes the earliest words that serve.
 pub fn match_beginnings(typed: [Word], name: [Word]) -> List<Size>? {
