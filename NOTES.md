@@ -1,9 +1,9 @@
 # Notes
 
 ## Open questions
-- **Are "Resume" and "Résumé" the same name?** Case, accents and spacing are ignored, so they're
-  taken to be. If a list has both, typing either puts both at the top in the same order, and the
-  second needs Down. Should the one that's spelled just as typed come first?
+- **Should case choose between two whole names, as accents do?** "Take a" and "Take A" are taken to
+  be one name, so that Caps Lock changes nothing. Typing either puts both at the top in the same
+  order, and the second needs Down.
 
 ## Rules that must always hold
 1. A frame number turned into its label and back is the same frame.
@@ -33,7 +33,8 @@
 - Names match whatever their case or accents, and typed words match in any order.
 - When the text is a name, the matches are ranked in three groups. Words are parted by spaces or
   tabs, however many, and any kind of space around a name is ignored.
-  1. The name has exactly the typed words, in order.
+  1. The name has exactly the typed words, in order. Those that also have just the typed accents or
+     other marks go first, so "Resume" and "Résumé" each lead to their own marker.
   2. Each typed word begins a word of the name, a later one each time. A typed word that ends in a
      digit, of any script, doesn't count where another follows, so `1` begins "1A" but not "11".
   3. Every other match.

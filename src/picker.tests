@@ -123,6 +123,11 @@ test "of two names that differ only in their marks, each leads to its own marker
   expect rows_for(second, list) == [second, first]
 }
 
+test "a name with the typed accents comes first, whatever its case or how they're encoded" {
+  list = "00:00:01;00 Résumés\n00:00:02;00 Resume\n00:00:03;00 Re\u{301}sume\u{301}"
+  expect rows_for(each("résumé", "RÉSUMÉ"), list) == ["Re\u{301}sume\u{301}", "Resume", "Résumés"]
+}
+
 test "a name whose words begin with the typed ones, in order, comes before other matches" {
   expect after_typing("sc 2 t 1", takes).destination() == 900
   expect frames_for("scene 3 take 4") == [1800, 2098]

@@ -23,24 +23,34 @@ pub fn is_spelled_as_typed(typed: Str, name: Str) -> Bool {
   words.are_spelled_alike(words.split(typed), words.split(name))
 }
 
+// Matches are listed in these groups, from the top down.
+type Group =
+  | spelled  // The name is the typed words, with just their accents.
+  | whole    // It's the typed words, with other accents.
+  | begun    // It has words that they begin, in order.
+  | rest
+
 // The group that a matching name belongs in. This is for claims too.
-fn group_of(typed: Str, name: Str) -> Int {
-  if is_whole_name(typed, name) { return 1 }
-  if words.match_beginnings(words.split(typed), words.split(name)) is none { 3 } else { 2 }
+fn group_of(typed: Str, name: Str) -> Group {
+  if is_spelled_as_typed(typed, name) { return :spelled }
+  if is_whole_name(typed, name) { return :whole }
+  if words.match_beginnings(words.split(typed), words.split(name)) is none { :rest } else { :begun }
 }
 
-spec fn in_group(group: Int, typed: Str, markers: [Marker]) -> [Marker] {
+spec fn in_group(group: Group, typed: Str, markers: [Marker]) -> [Marker] {
   markers.filter(marker => group_of(typed, marker.name) == group)
 }
 
-// Returns the same markers as `by_letters`, in three groups that each keep its order: names that
-// are the typed words, names with words that they begin in order, and the rest.
+// Returns the same markers as `by_letters`, in groups that each keep its order.
 pub fn by_name(markers: [Marker], typed: Str) -> List<Match> {
   spec matched = markers_of(by_letters(markers, typed))
   spec has_words = not words.split(typed).is_empty()
   claim markers_of(result)
     == if has_words {
-      in_group(1, typed, matched) + in_group(2, typed, matched) + in_group(3, typed, matched)
+      in_group(:spelled, typed, matched)
+        + in_group(:whole, typed, matched)
+        + in_group(:begun, typed, matched)
+        + in_group(:rest, typed, matched)
     } else {
       matched
     }
@@ -70,33 +80,48 @@ pub fn by_name(markers: [Marker], typed: Str) -> List<Match> {
   // With nothing typed, a marker that has no name stays in its place.
   if typed_words.is_empty() { return matches }
 
-  var whole = List<Match>(), begun = List<Match>(), rest = List<Match>()
+  var spelled = List<Match>(), whole = List<Match>(), begun = List<Match>(), rest = List<Match>()
   for index, found in take matches {
-    invariant markers_of(whole) == in_group(1, typed, matched[..index])
-    invariant markers_of(begun) == in_group(2, typed, matched[..index])
-    invariant markers_of(rest) == in_group(3, typed, matched[..index])
+    invariant markers_of(spelled) == in_group(:spelled, typed, matched[..index])
+    invariant markers_of(whole) == in_group(:whole, typed, matched[..index])
+    invariant markers_of(begun) == in_group(:begun, typed, matched[..index])
+    invariant markers_of(rest) == in_group(:rest, typed, matched[..index])
     invariant every marker: Marker {
-      markers_of(whole).count_of(marker)
+      markers_of(spelled).count_of(marker)
+          + markers_of(whole).count_of(marker)
           + markers_of(begun).count_of(marker)
           + markers_of(rest).count_of(marker)
         == matched[..index].count_of(marker)
     }
 
+    invariant every other in spelled { is_spelled_as_typed(typed, other.marker.name) }
+    invariant every other in spelled { is_whole_name(typed, other.marker.name) }
     invariant every other in whole { is_whole_name(typed, other.marker.name) }
+    invariant every other in whole { not is_spelled_as_typed(typed, other.marker.name) }
+    invariant every other in begun { not is_spelled_as_typed(typed, other.marker.name) }
+    invariant every other in rest { not is_spelled_as_typed(typed, other.marker.name) }
     invariant every other in begun { not is_whole_name(typed, other.marker.name) }
     invariant every other in rest { not is_whole_name(typed, other.marker.name) }
 
     name_words = words.split(found.marker.name)
     if words.match_beginnings(typed_words, name_words) is some(lit_in_name) {
-      edit group = if words.are_same(typed_words, name_words) { whole } else { begun }
+      edit group = if words.are_spelled_alike(typed_words, name_words) {
+        spelled
+      } else if words.are_same(typed_words, name_words) {
+        whole
+      } else {
+        begun
+      }
+
       group.push(Match { ..found, lit_in_name })
     } else {
       rest.push(found)
     }
   }
 
-  prove markers_of(whole + begun + rest) == markers_of(whole) + markers_of(begun) + markers_of(rest)
-  whole + begun + rest
+  prove markers_of(spelled + whole + begun + rest)
+    == markers_of(spelled) + markers_of(whole) + markers_of(begun) + markers_of(rest)
+  spelled + whole + begun + rest
 }
 
 // Returns the markers whose names have each typed word's letters, with the best first. Ties go to

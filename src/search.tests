@@ -166,10 +166,10 @@ fn places(typed: [Spelling], name: [Spelling], from: Size = 0) -> List<Size>? {
 }
 
 // The group that a matching name belongs in, and what should be lit in it.
-fn model(typed: [Spelling], name: [Spelling], gap: Str) -> (Int, List<Size>) {
+fn model(typed: [Spelling], name: [Spelling], gap: Str) -> (Group, List<Size>) {
   chosen = places(typed, name) else {
     query = fuzzy.query(unicode.lower_simple(write_out(typed, " ")))
-    return (3, query.match_offsets(write_out(name, gap)))
+    return (:rest, query.match_offsets(write_out(name, gap)))
   }
 
   var lit = List<Size>()
@@ -180,10 +180,12 @@ fn model(typed: [Spelling], name: [Spelling], gap: Str) -> (Int, List<Size>) {
     for (offset, _) in letters.first_items(typed[index].plain.size) { lit.push(start + offset) }
   }
 
-  (if typed.map(word => word.plain) == name.map(word => word.plain) { 1 } else { 2 }, lit)
+  // No two spellings differ only in case.
+  if typed == name { return (:spelled, lit) }
+  (if typed.map(word => word.plain) == name.map(word => word.plain) { :whole } else { :begun }, lit)
 }
 
-test "the fuzzy matches are listed once each, in three groups, and keep their order in each" (
+test "the fuzzy matches are listed once each, in groups, and keep their order in each" (
   drawn: List<List<Spelling>>,
   first: Spelling,
   more: List<Spelling>,
@@ -197,7 +199,7 @@ test "the fuzzy matches are listed once each, in three groups, and keep their or
 
   query = fuzzy.query(unicode.lower_simple(write_out(typed, " ")))
   var expected = List<Match>()
-  for wanted in 1..=3 {
+  for wanted in [Group.spelled, :whole, :begun, :rest] {
     for index in query.best_match_indexes(names, names.size) {
       (group, lit_in_name) = model(typed, spelled[index], gap)
       if group == wanted { expected.push(Match { marker: list[index], lit_in_name }) }
