@@ -128,6 +128,16 @@ test "a name with the typed accents comes first, whatever its case or how they'r
   expect rows_for(each("résumé", "RÉSUMÉ"), list) == ["Re\u{301}sume\u{301}", "Resume", "Résumés"]
 }
 
+test "a name is reached as it looks, though it has a no-break space or an invisible mark" {
+  name = each("Scene\u{a0}2 take 1", "\u{200e}Scene 2 take 1")
+  list = "00:00:01;00 Scene 1 take 2\n00:00:02;00 {name}"
+  expect after_typing("Scene 2 take 1", list).destination() == 60
+}
+
+test "a wide space, as a Japanese keyboard types, parts words too" {
+  expect frames_for("take\u{3000}3\u{3000}scene\u{3000}4") == [2098, 1800]
+}
+
 test "a name whose words begin with the typed ones, in order, comes before other matches" {
   expect after_typing("sc 2 t 1", takes).destination() == 900
   expect frames_for("scene 3 take 4") == [1800, 2098]
