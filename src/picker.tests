@@ -236,6 +236,46 @@ test "a name with any mark and the same name without it each lead to their own m
   }
 }
 
+fn every_char_where(is_wanted: fn(Char) -> Bool) -> List<Char> {
+  var chars = List<Char>()
+  for code in 0..0xf_0000 {
+    if Char.of(u32(code)) is some(char) and is_wanted(char) { chars.push(char) }
+  }
+
+  chars
+}
+
+// The frames that are listed, among takes that are easy to mix up, if the one at 900 has this name.
+fn frames_if_named(name: Str, typed: Str) -> List<FrameNumber> {
+  var list = markers.parse(takes)
+  list[2].name = name
+  var picker = Picker.new(list)
+  picker.search(typed)
+  picker.rows.filter_map(row => row.destination())
+}
+
+// Whichever of the two is listed, and whichever is typed, the same markers are found.
+fn expect_to_pass_for_its_name(lookalike: Str) {
+  name = "Scene 2 take 1"
+  for (listed, typed) in [(lookalike, name), (name, lookalike), (lookalike, lookalike)] {
+    frames = frames_if_named(listed, typed)
+    expect frames.first() == 900 and frames.sorted() == [300, 600, 900, 1200, 1500]
+  }
+}
+
+test "every kind of space is as good as a plain one, in a name and in what's typed" {
+  for space in every_char_where(char => char.is_space()) {
+    expect_to_pass_for_its_name("Scene{space}2 {space}take{space}1{space}")
+  }
+}
+
+test "no invisible character changes where a name or a timecode leads" {
+  for unseen in every_char_where(unicode.is_default_ignorable) {
+    expect_to_pass_for_its_name("{unseen}Sce{unseen}ne 2{unseen} {unseen} take 1")
+    expect frames_for("{unseen} 2{unseen}1") == [21, 1200, 1500, 600, 900]
+  }
+}
+
 // The proof that a whole name comes first needs the matcher to find that name.
 test "a whole name is found whatever character is in it" {
   set_time_limit(120s)
