@@ -30,9 +30,12 @@
   that text in their names. So a marker named "101" is reached by `101` and then Down. Text with a
   long field or a fifth one, such as `102:03`, is only looked for in names.
 - A jump may go past the last marker, since the list doesn't say where the timeline ends.
+- Invisible characters, such as direction marks and soft hyphens, are left out of what's typed or
+  pasted, and make no difference to a name's group. Joiners and a flag's tags still count, since
+  they change how a word is drawn.
 - Names match whatever their case or accents, and typed words match in any order.
-- When the text is a name, the matches are ranked in three groups. Words are parted by spaces or
-  tabs, however many, and any kind of space around a name is ignored.
+- When the text is a name, the matches are ranked in three groups. Words are parted by tabs or
+  any kind of space, however many, and those around a name are ignored.
   1. The name has exactly the typed words, in order. Those that also have just the typed accents or
      other marks go first, so "Resume" and "Résumé" each lead to their own marker.
   2. Each typed word begins a word of the name, a later one each time. A typed word that ends in a

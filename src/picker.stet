@@ -47,7 +47,7 @@ pub type Picker {
   claim @selected < @rows.size or @selected == 0
 
   // The rows are never stale, so what `look_up` claims is true of any picker.
-  claim (@reading, @rows) == look_up(@markers, unicode.trim(@typed))
+  claim (@reading, @rows) == look_up(@markers, as_seen(@typed))
 
 pub fn Picker.new(take markers: List<Marker>) -> Picker {
   claim result.markers == markers and result.typed == "" and result.selected == 0
@@ -85,7 +85,7 @@ pub fn Picker.search(edit self, typed: Str) {
   claim if @reading is :refused(_) { @destination() is none }
 
   // The same, from the text itself, so that no slip in reading it can move the jump.
-  spec text = unicode.trim(typed)
+  spec text = as_seen(typed)
   claim is_reading_of(@reading, text)
   claim every label: Label {
     if loose.spells(text, label) { @destination() == some(label.snapped().frame_number()) }
@@ -124,7 +124,14 @@ pub fn Picker.search(edit self, typed: Str) {
 
   @typed = typed
   @selected = 0
-  (@reading, @rows) = look_up(@markers, unicode.trim(typed))
+  (@reading, @rows) = look_up(@markers, as_seen(typed))
+}
+
+// The typed text without the spaces around it, or the invisible characters in it.
+fn as_seen(typed: Str) -> Text {
+  claim if typed.is_ascii() { result == unicode.trim(typed) }
+
+  unicode.trim(words.visible(typed))
 }
 
 // Whether these rows have each marker that matches a timecode once, and no others, in their ranks.

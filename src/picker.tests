@@ -134,6 +134,19 @@ test "a name is reached as it looks, though it has a no-break space or an invisi
   expect after_typing("Scene 2 take 1", list).destination() == 60
 }
 
+test "a joiner or a flag's tags change how a name is drawn, so they tell two names apart" {
+  // These are "names of" and "a letter" in Persian, and the flags of England and Wales.
+  (first, second) = each(
+    ("نامهای", "نامه\u{200c}ای"),
+    (
+      "🏴\u{e0067}\u{e0062}\u{e0065}\u{e006e}\u{e0067}\u{e007f}",
+      "🏴\u{e0067}\u{e0062}\u{e0077}\u{e006c}\u{e0073}\u{e007f}",
+    ),
+  )
+  list = "00:00:01;00 {first}\n00:00:02;00 {second}"
+  expect rows_for(first, list)[0] == first and rows_for(second, list)[0] == second
+}
+
 test "a wide space, as a Japanese keyboard types, parts words too" {
   expect frames_for("take\u{3000}3\u{3000}scene\u{3000}4") == [2098, 1800]
 }
@@ -182,14 +195,17 @@ test "names that match equally well and are as long go in timeline order, and th
   expect rows_for(each("", "take", "ake"), list) == ["Take C", "Take B", "Take A"]
 }
 
-fn words_in(text: Str) -> List<Str> {
-  unicode.trim(text).split_in(ascii_set(" \t")).filter(word => not word.is_empty())
+fn leaves_no_trace(char: Char) -> Bool {
+  is_joiner = char is '\u{200c}' | '\u{200d}'
+  is_tag = char is '\u{e0020}'..='\u{e007f}'
+  unicode.is_default_ignorable(char) and not is_joiner and not is_tag
 }
 
 // What a reader can tell two names apart by, other than case.
 fn as_read(name: Str) -> List<Text> {
-  visible = name.chars.filter(char => not unicode.is_default_ignorable(char))
-  words_in(visible.map(char => "{char}").join("")).map(word => unicode.nfd(unicode.fold_full(word)))
+  visible = name.chars.filter(char => not leaves_no_trace(char))
+  unicode.words(visible.map(char => "{char}").join(""))
+    .map(word => unicode.nfd(unicode.fold_full(word)))
 }
 
 // Types each marker's name in turn.
@@ -200,7 +216,7 @@ fn expect_names_lead_to_their_markers(names: [Text]) {
   var picker = Picker.new(list)
   for name in names {
     picker.search(name)
-    if name.chars.all(char => char.is_space()) or picker.reading is not :name { continue }
+    if as_read(name).is_empty() or picker.reading is not :name { continue }
     expect picker.destination() is some(frame) and as_read(names[frame]) == as_read(name)
   }
 }
@@ -270,7 +286,7 @@ test "every kind of space is as good as a plain one, in a name and in what's typ
 }
 
 test "no invisible character changes where a name or a timecode leads" {
-  for unseen in every_char_where(unicode.is_default_ignorable) {
+  for unseen in every_char_where(leaves_no_trace) {
     expect_to_pass_for_its_name("{unseen}Sce{unseen}ne 2{unseen} {unseen} take 1")
     expect frames_for("{unseen} 2{unseen}1") == [21, 1200, 1500, 600, 900]
   }

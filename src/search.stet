@@ -127,8 +127,11 @@ pub fn by_name(markers: [Marker], typed: Str) -> List<Match> {
 // Returns the markers whose names have each typed word's letters, with the best first. Ties go to
 // the shorter name. The order of the typed words makes no difference.
 fn by_letters(markers: [Marker], typed: Str) -> List<Match> {
+  // The matcher doesn't part words at every kind of space.
+  plainly_spaced = unicode.words(typed).join(" ")
+
   // A capital would make the query match case, and Caps Lock shouldn't hide a marker.
-  query = fuzzy.query(unicode.lower_simple(typed))
+  query = fuzzy.query(unicode.lower_simple(plainly_spaced))
   names = markers.map(marker => copy marker.name)
   query.best_match_indexes(names, names.size)
     .map(index => Match { marker: markers[index], lit_in_name: query.match_offsets(names[index]) })

@@ -1,21 +1,43 @@
 // Compares the words that were typed with the words of a name, ignoring case and accents.
 import unicode
 
-const blank = ascii_set(" \t")
-
 // `start` is the word's byte offset in its text.
 pub type Word { start: Size, written: Str, folded: Text }
 
-// Any kind of space around the text is left out, since a name can't be typed with it.
+// Any kind of space parts words, since they look alike on the screen.
 pub fn split(text: Str) -> List<Word> {
-  (indent, _) = unicode.split_prefix_where(text, char => char.is_space())
-  var words = List<Word>(), start = indent.size
-  for written in unicode.trim(text).split_in(blank) {
-    if not written.is_empty() { words.push(Word { start, written, folded: fold(written) }) }
-    start += written.size + 1
+  var words = List<Word>(), rest = text
+  while not rest.is_empty() {
+    (_, from_word) = unicode.split_prefix_where(rest, char => char.is_space())
+    (written, after) = unicode.split_prefix_where(from_word, char => not char.is_space())
+    if not written.chars.all(is_invisible) {
+      words.push(Word { start: text.size - from_word.size, written, folded: fold(written) })
+    }
+
+    rest = after
   }
 
   words
+}
+
+// Leaves out characters that can't be seen, such as the direction marks that come with pasted text.
+pub fn visible(text: Str) -> Text {
+  claim if text.is_ascii() { result == text }
+
+  if text.is_ascii() { return text }
+
+  var seen = ""
+  for char in text.chars {
+    if not is_invisible(char) { seen.push_char(char) }
+  }
+
+  seen
+}
+
+// The two joiners and a flag's tags take no room either, but they change how a word is drawn.
+fn is_invisible(char: Char) -> Bool {
+  if char is '\u{200c}' | '\u{200d}' | '\u{e0020}'..='\u{e007f}' { return false }
+  unicode.is_default_ignorable(char)
 }
 
 pub spec fn same_words(typed: [Word], name: [Word]) -> Bool {
@@ -40,7 +62,7 @@ pub fn are_spelled_alike(typed: [Word], name: [Word]) -> Bool {
   are_same(typed, name) and typed.map(Word.spelling) == name.map(Word.spelling)
 }
 
-fn Word.spelling(self) -> Text { unicode.name_key(@written) }
+fn Word.spelling(self) -> Text { unicode.name_key(visible(@written)) }
 
 // If each typed word begins a word of the name, a later one each time, returns the byte offsets of
 // the characters in those beginnings. It takes the earliest words that serve.
@@ -80,13 +102,13 @@ fn Word.offsets_of(self, beginning: Word) -> List<Size> {
   offsets
 }
 
-// Drops case and accents just as extra/fuzzy does, so that ranking agrees with matching.
-// `text_search.fold` doesn't: it takes ß for ss, and tells й from и.
+// Drops invisible characters, and then case and accents just as extra/fuzzy does, so that ranking
+// agrees with matching. `text_search.fold` doesn't: it takes ß for ss, and tells й from и.
 fn fold(text: Str) -> Text {
   if text.is_ascii() { return text.lower_ascii() }
 
   var folded = ""
-  for char in unicode.nfd(text).chars {
+  for char in unicode.nfd(visible(text)).chars {
     if unicode.category(char) is :nonspacing_mark { continue }
     folded.push_char(plain_letter(unicode.fold_char(char)))
   }

@@ -15,7 +15,15 @@ test "each typed word takes a word of its own, and the earliest that serves" {
   expect lit("t t", "take") is none
 }
 
-test "only spaces and tabs part words" { expect lit("b", each("a-b", "a/b", "a\u{a0}b")) is none }
+test "any kind of space parts words, and punctuation doesn't" {
+  expect lit("b c", "a\u{a0}b\u{3000}c") == some([3, 7])
+  expect lit("b", each("a-b", "a/b")) is none
+}
+
+test "an invisible character isn't lit, and doesn't end a word or a number" {
+  expect lit("ab", "\u{200e}a\u{ad}b") == some([3, 6])
+  expect lit("1", "1\u{200b}1") is none
+}
 
 test "any kind of space around a name is ignored" {
   expect are_same(split("a b"), split("\u{a0}a b\u{3000}"))
@@ -28,8 +36,9 @@ test "the characters of the name are lit, whatever their size once they're folde
   expect lit(unicode.nfd("한"), "한글") == some([0])
 }
 
+// The matcher is only ever given the typed text that can be seen.
 fn matches(typed: Str, name: Str) -> Bool {
-  fuzzy.query(unicode.lower_simple(typed)).score(name) is not none
+  fuzzy.query(unicode.lower_simple(visible(typed))).score(name) is not none
 }
 
 test "letters are folded together just if the fuzzy matcher takes them for each other" {
