@@ -1,6 +1,12 @@
 # Notes
 
 ## Open questions
+- **Should a list that's written only with colons be refused, or warned about?** That's how editing
+  programs write non-drop timecode, but it's read as drop-frame, and only refused if it happens to
+  have a skipped label. So `01:00:00:00` prints 107892, where non-drop means 108000, 3.6 seconds on.
+- **Should a straight quote match a curly one, and a hyphen a dash?** They don't, so `Tom's take`
+  doesn't find "Tom’s take", and Enter goes to "Tom's take two" if there is one. `tom take` finds
+  both.
 - **Should case choose between two whole names, as accents do?** "Take a" and "Take A" are taken to
   be one name, so that Caps Lock changes nothing. Typing either puts both at the top in the same
   order, and the second needs Down.
