@@ -303,3 +303,38 @@ test "a whole name is found whatever character is in it" {
     expect picker.destination() == 1
   }
 }
+
+const pasted_names = """
+  00:00:10;00 Tom's take two
+  00:00:20;00 Tom’s take
+  00:00:30;00 B–roll: harbor
+  00:00:40;00 B-roll: harbor at night
+  00:00:50;00 Title “The Keepers”
+  00:01:00;02 Zoe's line
+  00:01:10;00 Zoë’s line
+  00:01:20;00 Don’t cut
+  00:01:30;00 Don't cut
+  """
+
+// Enter has to lead to the first of the frames.
+fn expect_among_pasted_names(typed: Str, frames: [FrameNumber]) {
+  picker = after_typing(typed, pasted_names)
+  expect picker.rows.filter_map(row => row.destination()) == frames
+  expect picker.destination() == frames[0]
+}
+
+test "a straight quote finds a curly one, and a curly one a straight one" {
+  expect_among_pasted_names("Tom's take", [600, 300])
+  expect_among_pasted_names("Tom’s take two", [300])
+  expect_among_pasted_names(`"the keepers"`, [1500])
+}
+
+test "a hyphen finds a dash" { expect_among_pasted_names("b-roll: harbor", [900, 1200]) }
+
+test "the name with the typed accent comes first, whatever its quote" {
+  expect_among_pasted_names("Zoë's line", [2098, 1800])
+}
+
+test "names that differ only in a quote go in timeline order, whichever is typed" {
+  expect_among_pasted_names(each("don't cut", "don’t cut"), [2398, 2698])
+}

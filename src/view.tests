@@ -78,6 +78,18 @@ test "a whole name is the first row with every word lit, and Enter jumps to it" 
   expect screen.app.jump == 1500
 }
 
+test "a curly quote is shown as the list has it, and is lit for a straight one" {
+  var screen = Screen.new("""
+    00:00:10;00 Tom's take two
+    00:00:20;00 Tom’s take
+    00:00:50;00 Title “The Keepers”
+    """)
+  frame = screen.press("Tom's take")
+  expect ui.highlighted_text(frame).starts_with("00:00:20;00  Tom’s take ")
+  expect lit_lines(frame) == ["Tom’stake", "Tom'stake"]
+  expect lit_lines(screen.press(ctrl_u + `"the keepers"`)) == ["“TheKeepers”"]
+}
+
 test "Enter jumps to the selected marker" {
   expect jump_after("\r") == 300
   expect jump_after("int\r") == 17_982
