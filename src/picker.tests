@@ -338,3 +338,97 @@ test "the name with the typed accent comes first, whatever its quote" {
 test "names that differ only in a quote go in timeline order, whichever is typed" {
   expect_among_pasted_names(each("don't cut", "don’t cut"), [2398, 2698])
 }
+
+// What names are made of in the tests below. Digits bring up the rows below a timecode.
+table Piece    | written: Str | plain: Str {
+  left_single  | "\u{2018}"   | "'"
+  right_single | "\u{2019}"   | "'"
+  left_double  | "\u{201c}"   | `"`
+  right_double | "\u{201d}"   | `"`
+  hyphen       | "\u{2010}"   | "-"
+  no_break     | "\u{2011}"   | "-"
+  en_dash      | "\u{2013}"   | "-"
+  em_dash      | "\u{2014}"   | "-"
+  apostrophe   | "'"          | "'"
+  quote        | `"`          | `"`
+  minus        | "-"          | "-"
+  a            | "a"          | "a"
+  b            | "B"          | "B"
+  accented_a   | "á"          | "á"
+  accent       | "\u{301}"    | "\u{301}"
+  invisible    | "\u{200e}"   | "\u{200e}"
+  space        | " "          | " "
+  one          | "1"          | "1"
+  forty_five   | "45"         | "45"
+  long_field   | "145:1"      | "145:1"
+}
+
+fn with_plain_forms(text: Str) -> Text {
+  var plain = copy text
+  for piece in Piece.all { plain = plain.replace(piece.written, piece.plain) }
+  plain
+}
+
+// A row, with its name in plain forms, and its lit characters counted as characters.
+fn outline(row: Row) -> Text {
+  :marker(found) = row else return if row is :frame(frame) { "{frame}" } else { "refused" }
+  starts = unicode.char_indices(found.marker.name).map(((offset, _)) => offset)
+  lit = found.lit_in_name.map(
+    offset => starts.find(offset) else panic("a character is lit in part")
+  )
+  "{found.marker.frame} {with_plain_forms(found.marker.name)} {found.lit_in_label} {lit}"
+}
+
+// Each text is typed as it is and in plain forms, for the names as they are and in plain forms.
+fn expect_plain_forms_to_change_nothing(names: [Text], texts: [Text]) {
+  var list = List<Marker>()
+  for index, name in names { list.push(Marker { frame: index / 2, name }) }
+
+  var picker = Picker.new(list)
+  var plain =
+    Picker.new(list.map(marker => Marker { ..marker, name: with_plain_forms(marker.name) }))
+  for text in texts {
+    plain.search(with_plain_forms(text))
+    expected = plain.rows.map(outline)
+    plain.search(text)
+    expect plain.rows.map(outline) == expected
+
+    for typed in [copy text, with_plain_forms(text)] {
+      picker.search(typed)
+      expect picker.rows.map(outline) == expected and picker.destination() == plain.destination()
+      expect picker.rows.all(row => row is not :marker(found) or list.has(found.marker))
+    }
+  }
+}
+
+test "swapping a quote or a dash for its plain form changes no row, no light and no jump" (
+  drawn: List<List<Piece>>,
+) {
+  names =
+    drawn.first_items(10).map(name => name.first_items(6).map(piece => piece.written).join(""))
+  expect_plain_forms_to_change_nothing(
+    names + names.map(name => with_plain_forms(name)),
+    names + Piece.all.map(piece => copy piece.written),
+  )
+}
+
+test "a quote or a dash scores as its plain form does, and is no longer, in any list" {
+  names = Piece.all.flat_map(piece => {
+    ["a{piece.written}B", "aB {piece.written}", "a{piece.written}1", "a{piece.written}45"]
+      + ["a{piece.written}145:1", "{piece.written}1{piece.written}4{piece.written}5"]
+  })
+
+  // The matcher uses other code for a list of 256 names or more.
+  expect_plain_forms_to_change_nothing(List.filled(each(1, 3), names).flat_map(part => copy part), [
+    "", "a", "B", "aB", "a’", "“1", "a—B", "1", "45", "145", "145:1",
+  ])
+}
+
+test "no other character passes for a quote or a dash" {
+  others = every_char_where(char => Int(char) < 0x2_0000)
+    .map(char => "{char}")
+    .filter(char => not `'"-‘’“”‐‑–—`.contains(char))
+  var picker = Picker.new([Marker { frame: 0, name: others.join("") }])
+  picker.search(each("'", `"`, "-"))
+  expect picker.rows.is_empty()
+}
