@@ -4,9 +4,6 @@
 - **Should a list that's written only with colons be refused, or warned about?** That's how editing
   programs write non-drop timecode, but it's read as drop-frame, and only refused if it happens to
   have a skipped label. So `01:00:00:00` prints 107892, where non-drop means 108000, 3.6 seconds on.
-- **Should a straight quote match a curly one, and a hyphen a dash?** They don't, so `Tom's take`
-  doesn't find "Tom’s take", and Enter goes to "Tom's take two" if there is one. `tom take` finds
-  both.
 - **Should case choose between two whole names, as accents do?** "Take a" and "Take A" are taken to
   be one name, so that Caps Lock changes nothing. Typing either puts both at the top in the same
   order, and the second needs Down.
@@ -24,6 +21,8 @@
 7. Every marker that matches what I typed is listed once, with the characters that matched lit.
 8. When I type a marker's whole name, and it doesn't read as a timecode, Enter takes me to a marker
    with that name, whatever the others are called.
+9. Swapping one of the quotes or dashes that README.md lists for its plain form, in a name or in
+   what I type, never changes which markers are listed, their order, or where Enter takes me.
 
 ## Other rules
 - The rate is 29.97 fps, so frames run from 00 to 29. Hours run from 00 to 23.

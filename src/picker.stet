@@ -2,6 +2,7 @@
 import unicode
 import ./loose { Refusal }
 import ./markers { Marker, in_timeline_order }
+import ./punctuation
 import ./search { Match }
 import ./timecode { FrameNumber, Label }
 import ./words
@@ -127,11 +128,12 @@ pub fn Picker.search(edit self, typed: Str) {
   (@reading, @rows) = look_up(@markers, as_seen(typed))
 }
 
-// The typed text without the spaces around it, or the invisible characters in it.
+// The typed text without the spaces around it, or the invisible characters in it, and with plain
+// quotes and dashes.
 fn as_seen(typed: Str) -> Text {
   claim if typed.is_ascii() { result == unicode.trim(typed) }
 
-  unicode.trim(words.visible(typed))
+  unicode.trim(words.visible(punctuation.plain(typed)))
 }
 
 // Whether these rows have each marker that matches a timecode once, and no others, in their ranks.

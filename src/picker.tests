@@ -201,9 +201,9 @@ fn leaves_no_trace(char: Char) -> Bool {
   unicode.is_default_ignorable(char) and not is_joiner and not is_tag
 }
 
-// What a reader can tell two names apart by, other than case.
+// What a reader can tell two names apart by, other than case and the style of quotes and dashes.
 fn as_read(name: Str) -> List<Text> {
-  visible = name.chars.filter(char => not leaves_no_trace(char))
+  visible = with_plain_forms(name).chars.filter(char => not leaves_no_trace(char))
   unicode.words(visible.map(char => "{char}").join(""))
     .map(word => unicode.nfd(unicode.fold_full(word)))
 }

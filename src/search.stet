@@ -1,7 +1,9 @@
-// Ranks markers by what's typed, and says which of their characters matched.
+// Ranks markers by what's typed, and says which of their characters matched. Names are searched
+// with plain quotes and dashes, and the picker has already made those in the typed text plain.
 import unicode
 import extra/fuzzy
 import ./markers { Marker, in_timeline_order }
+import ./punctuation
 import ./timecode { FrameNumber, label_of }
 import ./words
 
@@ -13,14 +15,15 @@ pub data Match { marker: Marker, lit_in_label: List<Size> = [], lit_in_name: Lis
 
 pub spec fn markers_of(matches: [Match]) -> [Marker] { matches.map(found => found.marker) }
 
-// Whether a name is the typed words, apart from case, accents and spacing. This is for claims.
+// Whether a name is the typed words, apart from case, accents, spacing and the style of its quotes
+// and dashes. This is for claims.
 pub fn is_whole_name(typed: Str, name: Str) -> Bool {
-  words.are_same(words.split(typed), words.split(name))
+  words.are_same(words.split(typed), words.split(punctuation.plain(name)))
 }
 
 // Whether it has the typed accents too. This is for claims as well.
 pub fn is_spelled_as_typed(typed: Str, name: Str) -> Bool {
-  words.are_spelled_alike(words.split(typed), words.split(name))
+  words.are_spelled_alike(words.split(typed), words.split(punctuation.plain(name)))
 }
 
 // Matches are listed in these groups, from the top down.
@@ -34,7 +37,8 @@ type Group =
 fn group_of(typed: Str, name: Str) -> Group {
   if is_spelled_as_typed(typed, name) { return :spelled }
   if is_whole_name(typed, name) { return :whole }
-  if words.match_beginnings(words.split(typed), words.split(name)) is none { :rest } else { :begun }
+  lit = words.match_beginnings(words.split(typed), words.split(punctuation.plain(name)))
+  if lit is none { :rest } else { :begun }
 }
 
 spec fn in_group(group: Group, typed: Str, markers: [Marker]) -> [Marker] {
@@ -103,8 +107,9 @@ pub fn by_name(markers: [Marker], typed: Str) -> List<Match> {
     invariant every other in begun { not is_whole_name(typed, other.marker.name) }
     invariant every other in rest { not is_whole_name(typed, other.marker.name) }
 
-    name_words = words.split(found.marker.name)
-    if words.match_beginnings(typed_words, name_words) is some(lit_in_name) {
+    name = punctuation.plain(found.marker.name)
+    name_words = words.split(name)
+    if words.match_beginnings(typed_words, name_words) is some(offsets) {
       edit group = if words.are_spelled_alike(typed_words, name_words) {
         spelled
       } else if words.are_same(typed_words, name_words) {
@@ -113,6 +118,7 @@ pub fn by_name(markers: [Marker], typed: Str) -> List<Match> {
         begun
       }
 
+      lit_in_name = punctuation.offsets_in(found.marker.name, offsets)
       group.push(Match { ..found, lit_in_name })
     } else {
       rest.push(found)
@@ -132,14 +138,17 @@ fn by_letters(markers: [Marker], typed: Str) -> List<Match> {
 
   // A capital would make the query match case, and Caps Lock shouldn't hide a marker.
   query = fuzzy.query(unicode.lower_simple(plainly_spaced))
-  names = markers.map(marker => copy marker.name)
-  query.best_match_indexes(names, names.size)
-    .map(index => Match { marker: markers[index], lit_in_name: query.match_offsets(names[index]) })
+  names = markers.map(marker => punctuation.plain(marker.name))
+  query.best_match_indexes(names, names.size).map(index => {
+    marker = markers[index]
+    lit_in_name = punctuation.offsets_in(marker.name, query.match_offsets(names[index]))
+    Match { marker, lit_in_name }
+  })
 }
 
 // The better of a marker's two scores for a timecode, if it has either. This is for claims.
 pub fn timecode_score(marker: Marker, typed: Str, digits: Str) -> Int? {
-  in_name = fuzzy.query(typed).score(marker.name)
+  in_name = fuzzy.query(typed).score(punctuation.plain(marker.name))
   in_label = fuzzy.query(digits).score(label_digits(marker.frame)) else return in_name
   max(in_label, in_name else in_label)
 }
@@ -185,10 +194,11 @@ pub fn by_timecode(markers: [Marker], typed: Str, digits: Str) -> List<Match> {
     }
 
     shown = label_digits(marker.frame)
-    scores = [label_query.score(shown), name_query.score(marker.name)]
+    name = punctuation.plain(marker.name)
+    scores = [label_query.score(shown), name_query.score(name)]
     best = scores.filter_map(score => score).max() else continue
     lit_in_label = label_query.match_offsets(shown).map(position => digit_offsets[position])
-    lit_in_name = name_query.match_offsets(marker.name)
+    lit_in_name = punctuation.offsets_in(marker.name, name_query.match_offsets(name))
     scored.push((best, Match { marker, lit_in_label, lit_in_name }))
   }
 

@@ -112,6 +112,12 @@ test "scattered letters and digits are lit in a name that isn't ASCII" {
   expect by_timecode(list, "47", "47").map(describe) == ["00:00:00;00 Été à Łódź [4]½ [7]"]
 }
 
+test "what's lit after a dash is in its place, even where typed words share a letter" {
+  list = markers.parse("00:00:00;00 —한글 “cut” 47")
+  expect by_name(list, "ut u 글 한글").map(describe) == ["00:00:00;00 —[한글] “c[ut]” 47"]
+  expect by_timecode(list, "47", "47").map(describe) == ["00:00:00;00 —한글 “cut” [47]"]
+}
+
 test "a marker is listed once if it has the typed digits in order, and they're lit" (
   drawn: List<(FrameNumber, List<u8>)>,
   keys: List<u8>,

@@ -59,6 +59,13 @@ captured = ["sh", "-c", 'frame=$("$0" "$1"); echo "$? <$frame>"', PROGRAM, EXAMP
 check(captured, "credits\r", (0, "0 <48552>"))
 check(captured, "credits\x1b", (0, "130 <>"))
 
+# A terminal sends a curly quote as three bytes, and either kind finds the other.
+with tempfile.NamedTemporaryFile("w", encoding="utf-8") as pasted_names:
+    pasted_names.write("00:00:10;00 Tom's take two\n00:00:20;00 Tom’s take\n")
+    pasted_names.flush()
+    check([PROGRAM, pasted_names.name], "Tom's take\r", (0, "600"))
+    check([PROGRAM, pasted_names.name], "Tom’s take two\r", (0, "300"))
+
 # A list far longer than any timeline's, with a marker in every second of the day.
 with tempfile.NamedTemporaryFile("w") as day:
     for second in range(24 * 3600):
