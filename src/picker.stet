@@ -201,3 +201,11 @@ fn rows_of(matches: [Match]) -> List<Row> {
 
   matches.map(found => Row.marker(found))
 }
+
+// The harm to rule out: typing one style of quote or dash, and landing where another wouldn't.
+pub proof fn typed_text_counts_as_its_plain_form(a: Picker, b: Picker) {
+  require a.markers == b.markers and punctuation.plain(a.typed) == punctuation.plain(b.typed)
+
+  claim a.rows == b.rows
+  claim if a.selected == b.selected { a.destination() == b.destination() }
+}

@@ -249,3 +249,11 @@ fn label_digits(frame: FrameNumber) -> Text {
   label = "{label_of(frame)}"
   digit_offsets.map(offset => label[offset..offset + 1]).join("")
 }
+
+// The style of a name's quotes and dashes changes neither its group nor its score for a timecode.
+pub proof fn a_name_counts_as_its_plain_form(a: Marker, b: Marker, typed: Str, digits: Str) {
+  require a.frame == b.frame and punctuation.plain(a.name) == punctuation.plain(b.name)
+
+  claim group_of(typed, a.name) == group_of(typed, b.name)
+  claim timecode_score(a, typed, digits) == timecode_score(b, typed, digits)
+}
