@@ -1,13 +1,5 @@
 # Notes
 
-## Open questions
-- **Should a list that's written only with colons be refused, or warned about?** That's how editing
-  programs write non-drop timecode, but it's read as drop-frame, and only refused if it happens to
-  have a skipped label. So `01:00:00:00` prints 107892, where non-drop means 108000, 3.6 seconds on.
-- **Should case choose between two whole names, as accents do?** "Take a" and "Take A" are taken to
-  be one name, so that Caps Lock changes nothing. Typing either puts both at the top in the same
-  order, and the second needs Down.
-
 ## Rules that must always hold
 1. A frame number turned into its label and back is the same frame.
 2. Labels rise with frame numbers, and the only ones left out are the first two of each minute that
@@ -23,6 +15,7 @@
    with that name, whatever the others are called.
 9. Swapping one of the quotes or dashes that README.md lists for its plain form, in a name or in
    what I type, never changes which markers are listed, their order, or where Enter takes me.
+10. The warning about colons changes no jump, and only the frame's number is printed.
 
 ## Other rules
 - The rate is 29.97 fps, so frames run from 00 to 29. Hours run from 00 to 23.
@@ -39,6 +32,7 @@
   pasted, and make no difference to a name's group. Joiners and a flag's tags still count, since
   they change how a word is drawn.
 - Names match whatever their case or accents, and typed words match in any order.
+- Case never chooses between two names, so "Take a" and "Take A" are one name.
 - When the text is a name, the matches are ranked in three groups. Words are parted by tabs or
   any kind of space, however many, and those around a name are ignored.
   1. The name has exactly the typed words, in order. Those that also have just the typed accents or
@@ -55,6 +49,9 @@
 - Changing the text selects the first row again. Enter does nothing on a refusal or an empty list.
 - In the list, a timecode has four fields of two digits, with any of the three separators, and is
   always read as drop-frame. A name may be empty or repeated, and the list may be empty.
+- The warning about colons shows if the list has a marker, and every marker's timecode is written
+  with colons alone. Names, comments and what's typed have no say. It takes the place of the rule
+  above the rows, so it hides no count, notice or row, and paging and clicks land where they would.
 - The list is plain lines, and no editing program's own export is read. A skipped label in it is
   refused and never snapped, since it suggests that the list isn't drop-frame.
 - A line of the list ends with LF, CR LF or CR alone, and they may be mixed.
