@@ -7,7 +7,7 @@ import screen_io { ScreenIo }
 import system
 import terminal
 import extra/term_ui as ui
-import ./markers { Marker }
+import ./markers { MarkerList }
 import ./picker { Picker }
 import ./view { App }
 import ./timecode { FrameNumber }
@@ -27,7 +27,7 @@ const canceled: u8 = 130
 
 type Failure { message: LogLine }
 
-fn load(path: Path) -> List<Marker> {
+fn load(path: Path) -> MarkerList {
   text = io.read_text(path) catch e { fail Failure { message: "{e}" } }
   markers.parse(text) catch bad {
     fail Failure {
@@ -37,8 +37,8 @@ fn load(path: Path) -> List<Marker> {
 }
 
 // Returns the frame that was chosen, or none if the user canceled.
-fn pick(take list: List<Marker>) -> FrameNumber? {
-  proved require markers.in_timeline_order(list)
+fn pick(take list: MarkerList) -> FrameNumber? {
+  proved require markers.in_timeline_order(list.markers)
 
   // Ctrl-C or a signal never gives a frame.
   claim if succeeds and result is not none {
@@ -47,7 +47,7 @@ fn pick(take list: List<Marker>) -> FrameNumber? {
 
   claim if succeeds and result is not none { Signals.exit_with_signal never called }
 
-  var app = App { picker: Picker.new(list) }
+  var app = App { picker: Picker.new(list.markers), has_only_colons: list.has_only_colons }
 
   // The screen goes to the terminal even if the frame number is going to a player.
   (ending, received) = terminal.take_over_output(() => {

@@ -30,7 +30,7 @@ test "a jump prints its frame, after the terminal is put back" {
   run_as_written()
   Stdin.after(1s, "inter\r")
   expect main() == 0 and Terminal.mode is :normal
-  expect printed() == "1861\n"
+  expect printed() == "1861\n" and not Stdout.out.contains("colons")
 }
 
 test "the picker works when its output is piped" {
@@ -38,6 +38,15 @@ test "the picker works when its output is piped" {
   Terminal.has_piped_output = true
   Stdin.after(1s, "inter\r")
   expect main() == 0 and printed() == "1861\n"
+}
+
+test "a list with only colons is warned about on the screen, and only the frame is printed" {
+  run_as_written()
+  Fs.files["reel.txt"] = copy "# reel 1; rough\n01:00:00:00 Start; bars\n01:10:00:00 Act 2\n".bytes
+  (keys, line) = each(("act\r", "125874\n"), ("1010000\r", "109692\n"))
+  Stdin.after(1s, keys)
+  expect main() == 0 and printed() == line and Log.lines.is_empty()
+  expect Stdout.out.contains("This list has only colons, but is read as drop-frame")
 }
 
 test "keys that come after Enter don't change the jump" {

@@ -8,6 +8,13 @@ const blank = ascii_set(" \t")
 // The name may be empty.
 pub data Marker { frame: FrameNumber, name: Text }
 
+pub data MarkerList {
+  markers: List<Marker>,
+
+  // It has a marker, and every timecode is written with colons alone, as non-drop ones are.
+  has_only_colons: Bool,
+}
+
 pub type Problem = no_timecode | out_of_range(loose.Refusal) | skipped(Label)
 
 pub data BadLine { line_number: Int, problem: Problem }
@@ -27,23 +34,29 @@ pub spec fn in_timeline_order(markers: [Marker]) -> Bool {
 }
 
 // Returns the markers in timeline order. Fails at the first line that's wrong.
-pub fn parse(text: Str) -> List<Marker> {
-  claim if succeeds { in_timeline_order(result) }
+pub fn parse(text: Str) -> MarkerList {
+  claim if succeeds { in_timeline_order(result.markers) }
 
   // `lines` doesn't end a line at a carriage return that stands alone.
   with_line_feeds = text.replace("\r\n", "\n").replace("\r", "\n")
 
-  var markers = List<Marker>()
+  var markers = List<Marker>(), has_other_separator = false
   for index, untrimmed in with_line_feeds.trim_prefix(byte_order_mark).lines() {
     line = untrimmed.trim()
     if line.is_empty() or line.starts_with("#") { continue }
     marker = parse_line(line) catch problem { fail BadLine { line_number: index + 1, problem } }
     markers.push(marker)
+
+    // A full timecode has three separators.
+    if written_timecode(line).count(":") != 3 { has_other_separator = true }
   }
 
   markers.sort_by_int(marker => marker.frame)
-  markers
+  has_only_colons = not markers.is_empty() and not has_other_separator
+  MarkerList { markers, has_only_colons }
 }
+
+fn written_timecode(line: Str) -> Str { line[..line.find_in(blank) else line.size] }
 
 fn parse_line(line: Str) -> Marker {
   // A marker is on the very frame whose label was written, so it's never snapped.
@@ -51,14 +64,13 @@ fn parse_line(line: Str) -> Marker {
     loose.spells(line.bytes[..line.find_in(blank) else line.size], timecode.label_of(result.frame))
   }
 
-  timecode_end = line.find_in(blank) else line.size
-  written = line[..timecode_end]
+  written = written_timecode(line)
   if not is_full_timecode(written) { fail Problem.no_timecode }
 
   label = loose.read_label(written) catch refusal { fail Problem.out_of_range(refusal) }
   if label.is_skipped() { fail Problem.skipped(label) }
   proof timecode.a_label_survives_the_round_trip(label)
-  Marker { frame: label.frame_number(), name: line[timecode_end..].trim() }
+  Marker { frame: label.frame_number(), name: line[written.size..].trim() }
 }
 
 // Loose digits aren't enough here, or a list of frame numbers would be misread as timecodes.

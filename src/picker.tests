@@ -8,7 +8,7 @@ const reel = """
   """
 
 fn after_typing(typed: Str, list: Str = reel) -> Picker {
-  var picker = Picker.new(markers.parse(list))
+  var picker = Picker.new(markers.parse(list).markers)
   picker.search(typed)
   picker
 }
@@ -22,7 +22,7 @@ fn rows_for(typed: Str, list: Str = reel) -> List<Text> {
 }
 
 test "a new picker lists every marker, and selects the first" {
-  picker = Picker.new(markers.parse(reel))
+  picker = Picker.new(markers.parse(reel).markers)
   expect picker.rows.size == 6 and picker.destination() == 1800
 }
 
@@ -62,7 +62,7 @@ test "a refused timecode leads nowhere, but a marker that matches it can still b
 }
 
 test "a name is matched by the text as it was typed, even if that reads as a timecode" {
-  var picker = Picker.new(markers.parse("00:00:00;00 Scene 1.2"))
+  var picker = Picker.new(markers.parse("00:00:00;00 Scene 1.2").markers)
   picker.search("1.2")
   expect picker.rows is [:frame(32), :marker(found)] and found.lit_in_name == [6, 7, 8]
 }
@@ -263,7 +263,7 @@ fn every_char_where(is_wanted: fn(Char) -> Bool) -> List<Char> {
 
 // The frames that are listed, among takes that are easy to mix up, if the one at 900 has this name.
 fn frames_if_named(name: Str, typed: Str) -> List<FrameNumber> {
-  var list = markers.parse(takes)
+  var list = markers.parse(takes).markers
   list[2].name = name
   var picker = Picker.new(list)
   picker.search(typed)

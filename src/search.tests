@@ -21,10 +21,10 @@ fn describe(found: Match) -> Text {
   "{label} {bracketed(found.marker.name, found.lit_in_name)}"
 }
 
-fn named(typed: Str) -> List<Text> { by_name(markers.parse(reel), typed).map(describe) }
+fn named(typed: Str) -> List<Text> { by_name(markers.parse(reel).markers, typed).map(describe) }
 
 fn numbered(digits: Str) -> List<Text> {
-  by_timecode(markers.parse(reel), digits, digits).map(describe)
+  by_timecode(markers.parse(reel).markers, digits, digits).map(describe)
 }
 
 test "with nothing typed, every marker is listed in order" { expect named("").join("\n") == reel }
@@ -107,13 +107,13 @@ test "in a long list, every match is listed once, even if names and frames repea
 }
 
 test "scattered letters and digits are lit in a name that isn't ASCII" {
-  list = markers.parse("00:00:00;00 Été à Łódź 4½ 7")
+  list = markers.parse("00:00:00;00 Été à Łódź 4½ 7").markers
   expect by_name(list, "td").map(describe) == ["00:00:00;00 É[t]é à Łó[d]ź 4½ 7"]
   expect by_timecode(list, "47", "47").map(describe) == ["00:00:00;00 Été à Łódź [4]½ [7]"]
 }
 
 test "what's lit after a dash is in its place, even where typed words share a letter" {
-  list = markers.parse("00:00:00;00 —한글 “cut” 47")
+  list = markers.parse("00:00:00;00 —한글 “cut” 47").markers
   expect by_name(list, "ut u 글 한글").map(describe) == ["00:00:00;00 —[한글] “c[ut]” 47"]
   expect by_timecode(list, "47", "47").map(describe) == ["00:00:00;00 —한글 “cut” [47]"]
 }

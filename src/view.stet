@@ -9,10 +9,11 @@ const plain = Style {}
 const muted = Style { dim: true }
 const lit = Style { color: :yellow, bold: true, underline: true }
 const notice = Style { color: :cyan }
+const warning = Style { color: :magenta }
 const error = Style { color: :red, bold: true }
 
 // `jump` is the frame that the user chose, once they have.
-pub data App { picker: Picker, jump: FrameNumber? = none }
+pub data App { picker: Picker, has_only_colons: Bool, jump: FrameNumber? = none }
 
 // This runs again after every key, so change the state only in response to one.
 pub fn show(edit app: App) {
@@ -22,7 +23,7 @@ pub fn show(edit app: App) {
   ui.panel("Jump to", height: :fill, padding: (1, 0), () => {
     is_entered = search_field(edit app.picker)
     status_line(app.picker)
-    ui.separator()
+    rule_or_warning(app.has_only_colons)
     row_list(edit app.picker)
     if is_entered and app.picker.destination() is some(frame) {
       app.jump = frame
@@ -49,6 +50,15 @@ fn status_line(state: Picker) {
 
   matched = state.rows.count(row => row is :marker(_))
   ui.label("{matched} of {state.markers.size.with_noun("marker", "markers")}", style: muted)
+}
+
+// The warning takes the rule's line, so no row moves, and paging and clicks land where they would.
+fn rule_or_warning(has_only_colons: Bool) {
+  if has_only_colons {
+    ui.label("This list has only colons, but is read as drop-frame", style: warning)
+  } else {
+    ui.separator()
+  }
 }
 
 fn row_list(edit state: Picker) {

@@ -21,7 +21,9 @@ const reel = """
 type Screen { app: App, session: ui.Session }
 
 fn Screen.new(list: Str = reel, size: (Int, Int) = (60, 11)) -> Screen {
-  Screen { app: App { picker: Picker.new(markers.parse(list)) }, session: ui.Session.new(size) }
+  parsed = markers.parse(list)
+  app = App { picker: Picker.new(parsed.markers), has_only_colons: parsed.has_only_colons }
+  Screen { app, session: ui.Session.new(size) }
 }
 
 // Sends the keys all at once, as a fast typist would, and returns what's then on the screen.
@@ -249,4 +251,62 @@ fn shot_on_line(frame: tui.Frame, list_line: Int) -> Int {
 test "a screen of any size can be drawn" (columns: u8, rows: u8) {
   var screen = Screen.new(reel, (Int(columns), Int(rows)))
   _ = screen.press("1{down}")
+}
+
+const colon_warning = "This list has only colons, but is read as drop-frame"
+
+fn two_acts(last_timecode: Str) -> Text {
+  "# reel 1; rough\n01:00:00:00 Start; bars\n{last_timecode} Act 2"
+}
+
+test "a list with only colons opens with a warning, and its frames are still drop-frame" {
+  var screen = Screen.new(two_acts("01:10:00:00"), (60, 9))
+  expect screen.press("").text().trim_end() == """
+    ╭ Jump to ─────────────────────────────────────────────────╮
+    │ a name, or digits such as 10203                          │
+    │ 2 of 2 markers                                           │
+    │ This list has only colons, but is read as drop-frame     │
+    │ 01:00:00;00  Start; bars                        107892   │
+    │ 01:10:00;00  Act 2                              125874   │
+    │                                                          │
+    ╰──────────────────────────────────────────────────────────╯
+     Enter jump   Up/Down choose   Ctrl-U clear   Esc cancel
+    """
+  _ = screen.press("act\r")
+  expect screen.app.jump == 125_874
+}
+
+test "the warning stays whatever is typed, beside the count or the notice of a snap" {
+  (typed, status) = each(
+    ("act", "1 of 2 markers"),
+    ("zzz", "0 of 2 markers"),
+    ("45", "0 of 2 markers"),
+    ("1;2", "0 of 2 markers"),
+    ("1010000", "01:01:00;00 is skipped, so it snaps to 01:01:00;02"),
+  )
+  var screen = Screen.new(two_acts("01:10:00:00"))
+  shown = screen.press(typed).text()
+  expect shown.contains(colon_warning) and shown.contains(status)
+}
+
+test "there's no warning if a timecode has another separator, or there's no marker" {
+  var screen =
+    Screen.new(each(two_acts("01:10:00;00"), two_acts("01:10:00.00"), "", "# 01:00:00:00 Start"))
+  expect not screen.press(each("", "1:2")).text().contains("colons")
+}
+
+test "the warning changes no other line and no jump, whatever the keys and the screen's height" (
+  choices: List<u8>,
+) {
+  first_row = click(0)
+  keys = ["0", "1", "3", "s", backspace, up, down, page_up, page_down, wheel_down, first_row[..]]
+  pressed = choices.first_items(12).map(choice => copy keys[choice % keys.size])
+  size = (60, each(1..12))
+  var warned = Screen.new(shots().replace(";", ":"), size), usual = Screen.new(shots(), size)
+  for key in [Text()] + pressed + ["\r"] {
+    without_warning = warned.press(key).text().replace(colon_warning.pad_end(56), "─".repeat(56))
+    expect without_warning == usual.press(key).text()
+  }
+
+  expect warned.app.jump == usual.app.jump
 }

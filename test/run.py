@@ -66,6 +66,12 @@ with tempfile.NamedTemporaryFile("w", encoding="utf-8") as pasted_names:
     check([PROGRAM, pasted_names.name], "Tom's take\r", (0, "600"))
     check([PROGRAM, pasted_names.name], "Tom’s take two\r", (0, "300"))
 
+# The warning about a list with only colons doesn't go down the pipe, and moves no frame.
+with tempfile.NamedTemporaryFile("w") as colons:
+    colons.write("# reel 1; rough\n01:00:00:00 Start; bars\n01:10:00:00 Act 2\n")
+    colons.flush()
+    check(captured[:-1] + [colons.name], "act\r", (0, "0 <125874>"))
+
 # A list far longer than any timeline's, with a marker in every second of the day.
 with tempfile.NamedTemporaryFile("w") as day:
     for second in range(24 * 3600):
