@@ -50,7 +50,7 @@
 - In the list, a timecode has four fields of two digits, with any of the three separators, and is
   always read as drop-frame. A name may be empty or repeated, and the list may be empty.
 - The warning about colons shows if the list has a marker, and every marker's timecode is written
-  with colons alone. Names, comments and what's typed have no say. It takes the place of the rule
+  with colons alone. Names, comments and what's typed have no say. It replaces the dividing line
   above the rows, so it hides no count, notice or row, and paging and clicks land where they would.
 - The list is plain lines, and no editing program's own export is read. A skipped label in it is
   refused and never snapped, since it suggests that the list isn't drop-frame.
