@@ -7,27 +7,40 @@
 3. A typed label that's skipped lands on the next label that exists. Any other stays where it is.
 4. Digits are read from the right as frames, seconds, minutes and hours, and a field that's out of
    range is refused and never carried.
-5. When I type a timecode and press Enter, I land on that frame, or nowhere if it's refused. A marker
-   that only looks like it never takes the jump.
-6. The number that's printed is the frame of the row that I chose. If I cancel, nothing is printed.
-7. Every marker that matches what I typed is listed once, with the characters that matched lit.
-8. When I type a marker's whole name, and it doesn't read as a timecode, Enter takes me to a marker
-   with that name, whatever the others are called.
+5. When I type a timecode or a step and press Enter, I land on that frame, or nowhere if it's
+   refused. A marker that only looks like it never takes the jump.
+6. No jump leaves the timeline, and counting the printed number of frames from its start gives the
+   label on the row that I chose. If I cancel, nothing is printed.
+7. Every marker that matches what I typed is listed once, with the characters that matched lit. One
+   that a step lands on is listed for its frame, so it has nothing lit.
+8. When I type a marker's whole name, and it doesn't read as a timecode or a step, Enter takes me to
+   a marker with that name, whatever the others are called.
 9. Swapping one of the quotes or dashes that README.md lists for its plain form, in a name or in
    what I type, never changes which markers are listed, their order, or where Enter takes me.
 10. The warning about colons changes no jump, and only the frame's number is printed.
+11. A step, and then the opposite step from where I landed, brings me back to the same frame.
+12. A list with no start or end, opened without `--at`, is a timeline of the whole day: its numbers
+    count from 00:00:00;00, missing hours are zero, nothing is a step, and no ends are shown.
 
 ## Other rules
 - The rate is 29.97 fps, so frames run from 00 to 29. Hours run from 00 to 23.
-- Text that's only digits and the separators `:`, `;` and `.` is a timecode. Anything else is matched
-  against names alone, so `act 2` is a name. Spaces around the text are ignored.
+- Text that's only digits and the separators `:`, `;` and `.` is a timecode. With `--at`, a `+` or
+  `-` directly before one makes a step. Anything else is matched against names alone, so `act 2`,
+  `+` and `+ 3` are names. Spaces around the text are ignored.
 - With separators, a timecode has up to four fields of up to two digits. An empty field is zero, so
   `5..` is five minutes. Without them, all the digits before the last six are the hours.
 - A typed timecode's row comes first: the markers on that frame, or else the frame itself, or else
   why it's refused. Below it are the markers that have those digits in order in their timecodes, or
   that text in their names. So a marker named "101" is reached by `101` and then Down. Text with a
   long field or a fifth one, such as `102:03`, is only looked for in names.
-- A jump may go past the last marker, since the list doesn't say where the timeline ends.
+- A timecode has no hours if it's at most six loose digits, or at most three fields. It then takes
+  the earliest hour that puts it inside the timeline, after snapping. Typed hours are kept, even if
+  they're zero or empty. The rows below go by the typed digits, without the hour that was taken.
+- A field that's out of range is refused before a timecode or a step is refused for leaving the
+  timeline. The notice of a snap shows the hour that was taken, and a refusal or a step has none.
+- A step's rows begin as a timecode's do. Below them are the other markers that its text, with the
+  sign, finds as a name, grouped and lit as for any name.
+- A jump may go past the last marker, as far as the timeline's end.
 - Invisible characters, such as direction marks and soft hyphens, are left out of what's typed or
   pasted, and make no difference to a name's group. Joiners and a flag's tags still count, since
   they change how a word is drawn.
@@ -50,9 +63,18 @@
 - In the list, a timecode has four fields of two digits, with any of the three separators, and is
   always read as drop-frame. A name may be empty or repeated, and the list may be empty.
 - The warning about colons shows if the list has a marker, and every marker's timecode is written
-  with colons alone. Names, comments and what's typed have no say. It replaces the dividing line
-  above the rows, so it hides no count, notice or row, and paging and clicks land where they would.
+  with colons alone. Names, comments, the start, the end and what's typed have no say. It replaces
+  the dividing line above the rows, so it hides no count, notice or row, and paging and clicks land
+  where they would.
 - The list is plain lines, and no editing program's own export is read. A skipped label in it is
   refused and never snapped, since it suggests that the list isn't drop-frame.
 - A line of the list ends with LF, CR LF or CR alone, and they may be mixed.
-- The first line of the list that's wrong is reported with its number, and the picker doesn't open.
+- A `start` or `end` line has spaces or tabs after its word. It's wrong if it's the second of its
+  kind, if a marker couldn't have its timecode, or if anything follows that, even a comment.
+- The first line of the list that's wrong in itself is reported with its number, and the picker
+  doesn't open. If there's none, an end before the start is reported at the end's line, or else the
+  file's first marker that's outside the timeline.
+- The timeline's ends and the playhead are shown in the top border, so they take no row and hide
+  nothing. The ends are shown if the list gives either, even as the default.
+- `--at` is compared with the timeline once the list is read, so a wrong list is reported before a
+  number that's out of range.
