@@ -1,6 +1,8 @@
-// A timeline's marker list, which has a line such as `00:01:02;03 Opening titles` for each marker.
+// A timeline's marker list, which has a line such as `00:01:02;03 Opening titles` for each marker,
+// and may have one such as `start 00:58:30;00` for each of the timeline's ends.
 import ./loose
-import ./timecode { FrameNumber, Label }
+import ./timecode { FrameNumber, Label, label_of }
+import ./timeline { Timeline, whole_day }
 
 const byte_order_mark = "\u{feff}"
 const blank = ascii_set(" \t")
@@ -10,12 +12,29 @@ pub data Marker { frame: FrameNumber, name: Text }
 
 pub data MarkerList {
   markers: List<Marker>,
+  timeline: Timeline,
 
-  // It has a marker, and every timecode is written with colons alone, as non-drop ones are.
+  // It has a line for the timeline's start or end.
+  has_bounds: Bool,
+
+  // It has a marker, and every marker's timecode is written with colons alone, as non-drop ones
+  // are.
   has_only_colons: Bool,
 }
 
-pub type Problem = no_timecode | out_of_range(loose.Refusal) | skipped(Label)
+pub type Bound = start | end
+
+// What a line says, and where it is in the file.
+data Placed { frame: FrameNumber, line_number: Int }
+
+pub type Problem =
+  | no_timecode
+  | out_of_range(loose.Refusal)
+  | skipped(Label)
+  | malformed(Bound)
+  | repeated(Bound)
+  | ends_before(start: FrameNumber)
+  | outside(Timeline)
 
 pub data BadLine { line_number: Int, problem: Problem }
 
@@ -24,6 +43,10 @@ pub fn Problem.message(self) -> Text {
     :no_timecode => "a marker has to begin with a timecode such as 00:01:02;03"
     :out_of_range(refusal) => refusal.message
     :skipped(label) => "drop-frame skips {label}, so this list may be at another rate"
+    :malformed(bound) => "{bound.name} takes a timecode such as 01:00:00;00, and nothing after it"
+    :repeated(bound) => "the timeline's {bound.name} was already given"
+    :ends_before(start) => "the end is before the start, {label_of(start)}"
+    :outside(timeline) => "this marker is outside the timeline, which runs from {timeline}"
   }
 }
 
@@ -33,30 +56,72 @@ pub spec fn in_timeline_order(markers: [Marker]) -> Bool {
   }
 }
 
-// Returns the markers in timeline order. Fails at the first line that's wrong.
+pub spec fn all_inside(markers: [Marker], timeline: Timeline) -> Bool {
+  every marker in markers { timeline.start <= marker.frame <= timeline.end }
+}
+
+// Returns the markers in timeline order. Fails at the first line that's wrong in itself, or else at
+// one that doesn't fit the timeline.
 pub fn parse(text: Str) -> MarkerList {
   claim if succeeds { in_timeline_order(result.markers) }
+  claim if succeeds { all_inside(result.markers, result.timeline) }
 
   // `lines` doesn't end a line at a carriage return that stands alone.
   with_line_feeds = text.replace("\r\n", "\n").replace("\r", "\n")
 
-  var markers = List<Marker>(), has_other_separator = false
+  var markers = List<Marker>(), line_numbers = List<Int>(), has_other_separator = false
+  var bounds = Map<Bound, Placed>()
   for index, untrimmed in with_line_feeds.trim_prefix(byte_order_mark).lines() {
     line = untrimmed.trim()
     if line.is_empty() or line.starts_with("#") { continue }
-    marker = parse_line(line) catch problem { fail BadLine { line_number: index + 1, problem } }
+
+    line_number = index + 1
+    if bound_named(first_word(line)) is some(bound) {
+      if bounds.has(bound) { fail BadLine { line_number, problem: :repeated(bound) } }
+      frame = parse_bound(line, bound) catch problem { fail BadLine { line_number, problem } }
+      bounds[bound] = Placed { frame, line_number }
+      continue
+    }
+
+    marker = parse_line(line) catch problem { fail BadLine { line_number, problem } }
     markers.push(marker)
+    line_numbers.push(line_number)
 
     // A full timecode has three separators.
-    if written_timecode(line).count(":") != 3 { has_other_separator = true }
+    if first_word(line).count(":") != 3 { has_other_separator = true }
+  }
+
+  timeline = timeline_between(bounds.get(:start), bounds.get(:end))
+  if markers.find_where(marker => not timeline.has(marker.frame)) is some(index) {
+    fail BadLine { line_number: line_numbers[index], problem: :outside(timeline) }
   }
 
   markers.sort_by_int(marker => marker.frame)
   has_only_colons = not markers.is_empty() and not has_other_separator
-  MarkerList { markers, has_only_colons }
+  MarkerList { markers, timeline, has_bounds: not bounds.is_empty(), has_only_colons }
 }
 
-fn written_timecode(line: Str) -> Str { line[..line.find_in(blank) else line.size] }
+fn timeline_between(first: Placed?, last: Placed?) -> Timeline {
+  start = first?.frame else whole_day.start
+  end = last else return Timeline { ..whole_day, start }
+  if end.frame < start {
+    fail BadLine { line_number: end.line_number, problem: :ends_before(start) }
+  }
+
+  Timeline { start, end: end.frame }
+}
+
+fn first_word(line: Str) -> Str { line[..line.find_in(blank) else line.size] }
+
+fn bound_named(word: Str) -> Bound? {
+  Bound.all.first_where(bound => word.equals_no_case_ascii(bound.name))
+}
+
+fn parse_bound(line: Str, bound: Bound) -> FrameNumber {
+  written = line[first_word(line).size..].trim()
+  if not is_full_timecode(written) { fail Problem.malformed(bound) }
+  frame_labeled(written)
+}
 
 fn parse_line(line: Str) -> Marker {
   // A marker is on the very frame whose label was written, so it's never snapped.
@@ -64,13 +129,20 @@ fn parse_line(line: Str) -> Marker {
     loose.spells(line.bytes[..line.find_in(blank) else line.size], timecode.label_of(result.frame))
   }
 
-  written = written_timecode(line)
+  written = first_word(line)
   if not is_full_timecode(written) { fail Problem.no_timecode }
+  Marker { frame: frame_labeled(written), name: line[written.size..].trim() }
+}
+
+fn frame_labeled(written: Str) -> FrameNumber {
+  require loose.is_timecode(written)
+
+  claim if succeeds { loose.spells(written, label_of(result)) }
 
   label = loose.read_label(written) catch refusal { fail Problem.out_of_range(refusal) }
   if label.is_skipped() { fail Problem.skipped(label) }
   proof timecode.a_label_survives_the_round_trip(label)
-  Marker { frame: label.frame_number(), name: line[written.size..].trim() }
+  label.frame_number()
 }
 
 // Loose digits aren't enough here, or a list of frame numbers would be misread as timecodes.

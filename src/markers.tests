@@ -113,3 +113,81 @@ test "a list has only colons if every timecode has, whatever its names and comme
     expect list.markers.map(marker => marker.frame) == (frames + [last]).sorted()
   }
 }
+
+// A slash parts the lines.
+fn problem_among(lines: Str) -> Text { problem_in(lines.replace(" / ", "\n")) }
+
+test "a start and an end may be anywhere, in any case, and aren't markers" {
+  start = each("start 00:58:30;00", " Start\t00.58.30.00 ", "START   00:58:30:00")
+  end = each("end 01:27:30;00", "END 01:27:30;00")
+  marker = "01:00:00;00 Cold open"
+  list = parse(each([start, marker, end], [end, start, marker], [marker, end, start]).join("\n"))
+  expect list.markers == [Marker { frame: 107_892, name: "Cold open" }]
+  expect "{list.timeline}" == "00:58:30;00 to 01:27:30;00" and list.has_bounds
+}
+
+test "a timeline starts and ends with the day, unless the list says otherwise" {
+  (text, ends, has_bounds) = each(
+    ("# start 01:00:00;00", "00:00:00;00 to 23:59:59;29", false),
+    ("start 00:00:00;00", "00:00:00;00 to 23:59:59;29", true),
+    ("start 00:59:00;02", "00:59:00;02 to 23:59:59;29", true),
+    ("end 00:59:00;02", "00:00:00;00 to 00:59:00;02", true),
+  )
+  list = parse(text)
+  expect "{list.timeline}" == ends and list.has_bounds == has_bounds and list.markers.is_empty()
+}
+
+test "a start and an end have no say in whether a list has only colons" {
+  list = parse("start 01:00:00;00\nend 01:00:00;00\n01:00:00:00 start")
+  expect list.markers == [Marker { frame: 107_892, name: "start" }] and list.has_only_colons
+  expect not parse("start 01:00:00:00\nend 02:00:00:00").has_only_colons
+}
+
+test "a second start or end is refused, even if it's the same" {
+  expect problem_among("start 01:00:00;00 / start 01:00:00;00")
+    == "2: the timeline's start was already given"
+  expect problem_among("end 02:00:00;00 / start 01:00:00;00 / END 03:00:00;00")
+    == "3: the timeline's end was already given"
+}
+
+test "a start or an end needs a timecode that a marker could have, and nothing more" {
+  word = each("start", "end")
+  expect problem_in("{word} 01:01:00;00")
+    == "1: drop-frame skips 01:01:00;00, so this list may be at another rate"
+  expect problem_in("{word} 24:00:00;00") == "1: hours only go up to 23"
+  expect problem_in(word + each("", " 1000000", " 01:00:00;00 reel 1", " 01:00:00;00 # bars"))
+    == "1: {word} takes a timecode such as 01:00:00;00, and nothing after it"
+}
+
+test "a word that only begins like start or end is a line with no timecode" {
+  line = each("start01:00:00;00", "starts 01:00:00;00", "end: 01:00:00;00")
+  expect parse(line) fails BadLine { line_number: 1, problem: :no_timecode }
+}
+
+test "an end before the start is reported at the end's line, ahead of any marker" {
+  expect problem_among("end 00:59:00;02 / 00:10:00;00 Slate / start 01:00:00;00")
+    == "1: the end is before the start, 01:00:00;00"
+  expect problem_among("00:10:00;00 Slate / start 01:00:00;00 / end 00:59:59;29")
+    == "3: the end is before the start, 01:00:00;00"
+}
+
+test "the file's first marker outside the timeline is reported, and not the earliest" {
+  expect problem_among("01:30:00;00 Late / 00:10:00;00 Early / start 01:00:00;00 / end 01:20:00;00")
+    == "1: this marker is outside the timeline, which runs from 01:00:00;00 to 01:20:00;00"
+}
+
+test "a line that's wrong in itself is reported before one that doesn't fit the timeline" {
+  misfit = each("00:10:00;00 Early", "end 00:10:00;00")
+  expect problem_among("start 01:00:00;00 / {misfit} / oops")
+    == "3: a marker has to begin with a timecode such as 00:01:02;03"
+}
+
+test "a marker may be on either end of the timeline, but not a frame beyond" (timeline: Timeline) {
+  frame = FrameNumber.of(each(timeline.start, timeline.end) + each(-1, 0, 1)) else return
+  text = "start {label_of(timeline.start)}\n\n{label_of(frame)}\nend {label_of(timeline.end)}"
+  if frame < timeline.start or frame > timeline.end {
+    expect parse(text) fails BadLine { line_number: 3, problem: :outside(_) }
+  } else {
+    expect parse(text).timeline == timeline and parse(text).markers == [Marker { frame, name: "" }]
+  }
+}

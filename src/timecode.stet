@@ -14,6 +14,8 @@ const frames_per_day = 24 * 6 * frames_per_ten_minutes
 // Frame 0 has the label 00:00:00;00.
 pub type FrameNumber = Int where 0 <= it < frames_per_day
 
+pub const last_frame: FrameNumber = frames_per_day - 1
+
 pub type Hours = Int where 0 <= it < 24
 pub type Minutes = Int where 0 <= it < 60
 pub type Seconds = Int where 0 <= it < 60
