@@ -54,6 +54,11 @@ pub spec fn spells(text: [u8], label: Label) -> Bool {
     and label.hours == typed_field(text, 3)
 }
 
+// Whether a timecode reaches as far left as its hours, even if they're zero or empty.
+pub spec fn reaches_hours(text: [u8]) -> Bool {
+  if separated(text).size == 1 { text.size > 6 } else { separated(text).size > 3 }
+}
+
 // Whether the text really has the fault that a refusal names.
 pub spec fn has_fault(text: [u8], refusal: Refusal) -> Bool {
   match refusal {
@@ -88,6 +93,14 @@ pub fn is_timecode(text: Str) -> Bool {
 
   text.bytes.any(byte => byte.is_digit())
     and text.bytes.all(byte => byte.is_digit() or separators.has(byte))
+}
+
+pub fn has_hours(text: Str) -> Bool {
+  claim result == reaches_hours(text)
+
+  fields = text.bytes.split_where(byte => separators.has(byte))
+  if fields.size > 1 { return fields.size >= field_count }
+  text.size > (field_count - 1) * digits_per_field
 }
 
 // Returns the label that was typed, which may be one that's skipped. Fails with a Refusal.

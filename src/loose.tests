@@ -47,3 +47,8 @@ test "any digits are read as pairs from the right" (drawn: List<u8>) {
     expect read_label(text) fails Refusal(_)
   }
 }
+
+test "a timecode has hours from its seventh digit or its fourth field, even if they're zero" {
+  expect not has_hours(each("0", "10203", "010203", "1:2:3", "01:02;03", "5.."))
+  expect has_hours(each("1010203", "0010203", "00000000", "1:1:2:3", ".1.2.3", ":::0"))
+}

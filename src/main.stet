@@ -47,7 +47,10 @@ fn pick(take list: MarkerList) -> FrameNumber? {
 
   claim if succeeds and result is not none { Signals.exit_with_signal never called }
 
-  var app = App { picker: Picker.new(list.markers), has_only_colons: list.has_only_colons }
+  var app = App {
+    picker: Picker.new(list.markers, list.timeline),
+    has_only_colons: list.has_only_colons,
+  }
 
   // The screen goes to the terminal even if the frame number is going to a player.
   (ending, received) = terminal.take_over_output(() => {

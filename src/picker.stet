@@ -5,15 +5,22 @@ import ./markers { Marker, in_timeline_order }
 import ./punctuation
 import ./search { Match }
 import ./timecode { FrameNumber, Label }
+import ./timeline { Timeline, whole_day }
 import ./words
 
-// What the typed text was taken to mean. The label may be one that's skipped.
-pub type Reading = name | timecode(Label) | refused(Refusal)
+// What the typed text was taken to mean. The label has the hour that was taken, and may be one
+// that's skipped.
+pub type Reading = name | timecode(Label) | refused(Refusal) | outside
 
-spec fn is_reading_of(reading: Reading, text: [u8]) -> Bool {
+spec fn is_reading_of(reading: Reading, text: [u8], timeline: Timeline) -> Bool {
   match reading {
     :name => not loose.looks_like_timecode(text)
-    :timecode(label) => loose.spells(text, label)
+    :timecode(label) => any typed: Label {
+      loose.spells(text, typed) and timeline.place(typed, loose.reaches_hours(text)) == some(label)
+    }
+    :outside => any typed: Label {
+      loose.spells(text, typed) and timeline.place(typed, loose.reaches_hours(text)) is none
+    }
     :refused(refusal) => loose.looks_like_timecode(text) and loose.has_fault(text, refusal)
   }
 }
@@ -24,12 +31,14 @@ pub type Row =
   | frame(FrameNumber)
   // A refusal has a row so that it's selected, and Enter can't land on a marker that looks similar.
   | refused(Refusal)
+  // The refusal of a jump that would leave the timeline.
+  | outside
 
 pub fn Row.destination(self) -> FrameNumber? {
   match self {
     :marker(found) => found.marker.frame
     :frame(frame) => frame
-    :refused(_) => none
+    :refused(_) | :outside => none
   }
 }
 
@@ -40,6 +49,7 @@ spec fn listed(rows: [Row]) -> [Marker] {
 
 pub type Picker {
   pub readonly markers: List<Marker>,
+  pub readonly timeline: Timeline,
   pub readonly typed: Text = "",
   pub readonly reading: Reading,
   pub readonly rows: List<Row>,
@@ -48,13 +58,14 @@ pub type Picker {
   claim @selected < @rows.size or @selected == 0
 
   // The rows are never stale, so what `look_up` claims is true of any picker.
-  claim (@reading, @rows) == look_up(@markers, as_seen(@typed))
+  claim (@reading, @rows) == look_up(@markers, @timeline, as_seen(@typed))
 
-pub fn Picker.new(take markers: List<Marker>) -> Picker {
-  claim result.markers == markers and result.typed == "" and result.selected == 0
+pub fn Picker.new(take markers: List<Marker>, timeline: Timeline = whole_day) -> Picker {
+  claim result.markers == markers and result.timeline == timeline
+  claim result.typed == "" and result.selected == 0
 
-  (reading, rows) = look_up(markers, "")
-  Picker { markers, reading, rows }
+  (reading, rows) = look_up(markers, timeline, "")
+  Picker { markers, timeline, reading, rows }
 }
 
 // The frame that Enter would jump to.
@@ -75,6 +86,7 @@ pub fn Picker.select(edit self, row: Size) {
     and @rows == old @rows
     and @typed == old @typed
     and @markers == old @markers
+    and @timeline == old @timeline
 
   @selected = row
 }
@@ -83,17 +95,25 @@ pub fn Picker.select(edit self, row: Size) {
 pub fn Picker.search(edit self, typed: Str) {
   // Whatever the markers are, a timecode leads to its own frame, and a refused one leads nowhere.
   claim if @reading is :timecode(label) { @destination() == some(label.snapped().frame_number()) }
-  claim if @reading is :refused(_) { @destination() is none }
+  claim if @reading is :refused(_) | :outside { @destination() is none }
 
   // The same, from the text itself, so that no slip in reading it can move the jump.
   spec text = as_seen(typed)
-  claim is_reading_of(@reading, text)
+  claim is_reading_of(@reading, text, @timeline)
   claim every label: Label {
-    if loose.spells(text, label) { @destination() == some(label.snapped().frame_number()) }
+    if loose.spells(text, label) {
+      @destination() == @timeline.place(label, loose.reaches_hours(text))
+        .map(placed => placed.snapped().frame_number())
+    }
   }
 
   claim if loose.looks_like_timecode(text) and @destination() is not none {
-    @reading is :timecode(label) and loose.spells(text, label)
+    @reading is :timecode(_)
+  }
+
+  // If the timeline is the whole day, missing hours are zero, and no label is outside it.
+  claim every label: Label {
+    if @timeline == whole_day and loose.spells(text, label) { @reading == :timecode(label) }
   }
 
   // A name has a row for each of its matches, in their order.
@@ -122,10 +142,11 @@ pub fn Picker.search(edit self, typed: Str) {
   }
 
   claim @typed == typed and @selected == 0 and @markers == old @markers
+  claim @timeline == old @timeline
 
   @typed = typed
   @selected = 0
-  (@reading, @rows) = look_up(@markers, as_seen(typed))
+  (@reading, @rows) = look_up(@markers, @timeline, as_seen(typed))
 }
 
 // The typed text without the spaces around it, or the invisible characters in it, and with plain
@@ -144,7 +165,7 @@ spec fn lists_similar(rows: [Marker], markers: [Marker], text: Str, digits: Str)
   ) and if in_timeline_order(markers) { search.is_ranked(rows, text, digits) }
 }
 
-fn look_up(markers: [Marker], text: Str) -> (Reading, List<Row>) {
+fn look_up(markers: [Marker], timeline: Timeline, text: Str) -> (Reading, List<Row>) {
   // The markers on a typed frame come first, and then the others that match.
   claim if result.0 is :timecode(label) {
     frame = label.snapped().frame_number()
@@ -160,6 +181,10 @@ fn look_up(markers: [Marker], text: Str) -> (Reading, List<Row>) {
     lists_similar(listed(result.1), markers, text, loose.digits(text))
   }
 
+  claim if result.0 is :outside {
+    lists_similar(listed(result.1), markers, text, loose.digits(text))
+  }
+
   if not loose.is_timecode(text) { return (:name, rows_of(search.by_name(markers, text))) }
 
   // A timecode that's refused still finds markers, such as "Take 45".
@@ -169,10 +194,13 @@ fn look_up(markers: [Marker], text: Str) -> (Reading, List<Row>) {
     return (:refused(refusal), [Row.refused(refusal)] + rows_of(similar))
   }
 
-  label = loose.read_label(text) catch refusal {
+  typed = loose.read_label(text) catch refusal {
     similar = search.by_timecode(markers, text, digits)
     return (:refused(refusal), [Row.refused(refusal)] + rows_of(similar))
   }
+
+  label = timeline.place(typed, loose.has_hours(text))
+    else return (:outside, [Row.outside] + rows_of(search.by_timecode(markers, text, digits)))
 
   frame = label.snapped().frame_number()
   similar = search.by_timecode(markers.filter(marker => marker.frame != frame), text, digits)
@@ -204,7 +232,8 @@ fn rows_of(matches: [Match]) -> List<Row> {
 
 // The harm to rule out: typing one style of quote or dash, and landing where another wouldn't.
 pub proof fn typed_text_counts_as_its_plain_form(a: Picker, b: Picker) {
-  require a.markers == b.markers and punctuation.plain(a.typed) == punctuation.plain(b.typed)
+  require a.markers == b.markers and a.timeline == b.timeline
+  require punctuation.plain(a.typed) == punctuation.plain(b.typed)
 
   claim a.rows == b.rows
   claim if a.selected == b.selected { a.destination() == b.destination() }

@@ -8,7 +8,8 @@ const reel = """
   """
 
 fn after_typing(typed: Str, list: Str = reel) -> Picker {
-  var picker = Picker.new(markers.parse(list).markers)
+  parsed = markers.parse(list)
+  var picker = Picker.new(parsed.markers, parsed.timeline)
   picker.search(typed)
   picker
 }
@@ -18,6 +19,7 @@ fn rows_for(typed: Str, list: Str = reel) -> List<Text> {
     :marker(found) => copy found.marker.name
     :frame(frame) => "frame {frame}"
     :refused(refusal) => "refused {refusal.name}"
+    :outside => "outside"
   })
 }
 
@@ -431,4 +433,73 @@ test "no other character passes for a quote or a dash" {
   var picker = Picker.new([Marker { frame: 0, name: others.join("") }])
   picker.search(each("'", `"`, "-"))
   expect picker.rows.is_empty()
+}
+
+const broadcast = """
+  start 00:58:30;00
+  00:58:30;00 Bars and tone
+  01:00:00;00 Cold open
+  01:01:02;03 Music in
+  01:10:00;00 Act 2
+  01:12:00;02 +3
+  01:27:00;02 End credits
+  END 01:27:30;00
+  """
+
+fn landing_label(typed: Str, list: Str) -> Text? {
+  after_typing(typed, list).destination().map(frame => "{timecode.label_of(frame)}")
+}
+
+test "a timecode with no hours takes the earliest hour that's inside the timeline" {
+  expect rows_for(each("10203", "010203", "1:2:3"), broadcast)[0] == "Music in"
+  expect landing_label("583000", broadcast) == "00:58:30;00"
+  expect landing_label("0", broadcast) == "01:00:00;00"
+  expect landing_label(each("273000", "1273000"), broadcast) == "01:27:30;00"
+  expect landing_label("0", "start 09:00:00;00") == "09:00:00;00"
+  expect landing_label("0", "start 22:00:00;01") == "23:00:00;00"
+  expect rows_for("0", "start 23:00:00;01") == ["outside"]
+}
+
+test "the hour is chosen after snapping" {
+  expect landing_label("590000", "start 00:59:00;02") == "00:59:00;02"
+  expect landing_label("585929", "start 00:59:00;02") == "01:58:59;29"
+  expect rows_for("590000", "end 00:58:59;29") == ["outside"]
+}
+
+test "a timecode that can't land inside is refused, and typed hours are kept" {
+  expect rows_for(each("273001", "582929", "1273001"), broadcast) == ["outside"]
+  expect rows_for(each("0010203", ".1.2.3"), broadcast) == ["outside", "Music in"]
+  expect rows_for(each("10275", "2010275"), broadcast) == ["refused frames"]
+}
+
+test "the rows below a timecode, and what's lit, go by the typed digits and not the hour taken" {
+  list = "start 01:00:00;00\n01:01:02;03 Here\n02:01:02;03 Later"
+  expect after_typing("10203", list).rows is [:marker(here), :marker(later)]
+    and here.lit_in_label == [4, 6, 7, 9, 10]
+    and later.marker.name == "Later"
+}
+
+// A model that walks the timeline from its start, and compares the labels' text.
+test "a timecode lands on the timeline's first frame that has its fields, or else nowhere" (
+  start: FrameNumber,
+  drawn: FrameNumber,
+  label: Label,
+) {
+  end = min(start + drawn % 250_000, timecode.last_frame)
+  full = "{label}"
+  typed = each(full[..], full[3..])
+  wanted = "{label.snapped()}"
+  wanted_end = wanted.last_bytes(typed.size)
+  var expected: FrameNumber? = none
+  for frame in start..=end {
+    shown = timecode.label_of(frame)
+    if shown.seconds == label.seconds and "{shown}".ends_with(wanted_end) {
+      expected = frame
+      break
+    }
+  }
+
+  var picker = Picker.new([], Timeline { start, end })
+  picker.search(each(copy typed, typed.replace(":", "").replace(";", "")))
+  expect picker.destination() == expected
 }

@@ -1,7 +1,7 @@
 // The part of the day that a timeline covers.
 must not panic
 
-import ./timecode { FrameNumber, label_of, last_frame }
+import ./timecode { FrameNumber, Hours, Label, label_of, last_frame }
 
 // Its first and last frames. It can't cross midnight.
 pub data Timeline { start: FrameNumber, end: FrameNumber } where start <= end
@@ -13,3 +13,30 @@ Timeline is Shown {
 }
 
 pub fn Timeline.has(self, frame: FrameNumber) -> Bool { @start <= frame <= @end }
+
+// Whether a typed label may be given these hours, and is then inside the timeline once it's
+// snapped.
+spec fn fits(timeline: Timeline, typed: Label, has_hours: Bool, hours: Hours) -> Bool {
+  (hours == typed.hours or not has_hours)
+    and timeline.start <= Label { ..typed, hours }.snapped().frame_number() <= timeline.end
+}
+
+// Returns the label that a typed one stands for, which may be one that's skipped, or none if it
+// can't land inside. If it was typed without hours, it takes the earliest that serve.
+pub fn Timeline.place(self, typed: Label, has_hours: Bool) -> Label? {
+  claim if result is some(label) {
+    label == Label { ..typed, hours: label.hours } and fits(self, typed, has_hours, label.hours)
+  }
+
+  claim every hours: Hours {
+    if fits(self, typed, has_hours, hours) { result is some(label) and label.hours <= hours }
+  }
+
+  for hours in 0..24 {
+    if has_hours and hours != typed.hours { continue }
+    label = Label { ..typed, hours }
+    if @has(label.snapped().frame_number()) { return label }
+  }
+
+  none
+}

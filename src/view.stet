@@ -4,6 +4,7 @@ import extra/term_ui as ui
 import extra/tui { Run, Style }
 import ./picker { Picker, Row }
 import ./timecode { FrameNumber, label_of }
+import ./timeline { Timeline }
 
 const plain = Style {}
 const muted = Style { dim: true }
@@ -63,13 +64,13 @@ fn rule_or_warning(has_only_colons: Bool) {
 
 fn row_list(edit state: Picker) {
   selected = ui.list("rows", state.rows.size, state.selected, takes_focus: false, index => {
-    show_row(state.rows[index])
+    show_row(state.rows[index], state.timeline)
   })
 
   state.select(selected)
 }
 
-fn show_row(row: Row) {
+fn show_row(row: Row, timeline: Timeline) {
   match row {
     :marker(found) => destination_row(
       found.marker.frame,
@@ -82,6 +83,7 @@ fn show_row(row: Row) {
       [Run { text: "Go to this frame", style: Style { italic: true } }],
     )
     :refused(refusal) => ui.label("Refused: {refusal.message}", style: error)
+    :outside => ui.label("Refused: the timeline runs from {timeline}", style: error)
   }
 }
 

@@ -22,7 +22,11 @@ type Screen { app: App, session: ui.Session }
 
 fn Screen.new(list: Str = reel, size: (Int, Int) = (60, 11)) -> Screen {
   parsed = markers.parse(list)
-  app = App { picker: Picker.new(parsed.markers), has_only_colons: parsed.has_only_colons }
+  app = App {
+    picker: Picker.new(parsed.markers, parsed.timeline),
+    has_only_colons: parsed.has_only_colons,
+  }
+
   Screen { app, session: ui.Session.new(size) }
 }
 
@@ -309,4 +313,40 @@ test "the warning changes no other line and no jump, whatever the keys and the s
   }
 
   expect warned.app.jump == usual.app.jump
+}
+
+const broadcast = """
+  start 00:58:30;00
+  00:58:30;00 Bars and tone
+  01:00:00;00 Cold open
+  01:01:02;03 Music in
+  01:10:00;00 Act 2
+  01:12:00;02 +3
+  01:27:00;02 End credits
+  END 01:27:30;00
+  """
+
+fn broadcast_screen() -> Screen { Screen.new(broadcast, (80, 12)) }
+
+test "the notice of a snap shows the hour that was taken" {
+  (typed, status) = each(
+    ("590000", "00:59:00;00 is skipped, so it snaps to 00:59:00;02"),
+    ("20000", "01:02:00;00 is skipped, so it snaps to 01:02:00;02"),
+  )
+  var screen = broadcast_screen()
+  expect screen.press(typed).text().contains(status)
+}
+
+test "a timecode outside the timeline is refused with both its ends, and Enter does nothing" {
+  var screen = broadcast_screen()
+  frame = screen.press(each("273001", "582929", "1273001", "0010203", ".1.2.3", "280000") + "\r")
+  expect ui.highlighted_text(frame).trim()
+    == "Refused: the timeline runs from 00:58:30;00 to 01:27:30;00"
+  expect not frame.text().contains("snaps")
+  expect not screen.session.has_quit() and screen.app.jump is none
+}
+
+test "a field that's out of range is refused before the timeline has a say" {
+  var screen = broadcast_screen()
+  expect ui.highlighted_text(screen.press("10275")).trim() == "Refused: frames only go up to 29"
 }
