@@ -8,7 +8,6 @@ import system
 import terminal
 import extra/term_ui as ui
 import ./markers { MarkerList }
-import ./picker { Picker }
 import ./view { App }
 import ./timecode { FrameNumber }
 
@@ -26,6 +25,8 @@ const time_to_stop = 5s
 const canceled: u8 = 130
 
 type Failure { message: LogLine }
+
+fn Failure.report(self) -> u8 { io.report(1, "jumper: {@message}") }
 
 fn load(path: Path) -> MarkerList {
   text = io.read_text(path) catch e { fail Failure { message: "{e}" } }
@@ -47,10 +48,7 @@ fn pick(take list: MarkerList) -> FrameNumber? {
 
   claim if succeeds and result is not none { Signals.exit_with_signal never called }
 
-  var app = App {
-    picker: Picker.new(list.markers, list.timeline),
-    has_only_colons: list.has_only_colons,
-  }
+  var app = App.new(list)
 
   // The screen goes to the terminal even if the frame number is going to a player.
   (ending, received) = terminal.take_over_output(() => {
@@ -73,9 +71,12 @@ fn pick(take list: MarkerList) -> FrameNumber? {
 }
 
 fn main() -> u8 {
-  // It prints the frame that was chosen, once, or else nothing, and the exit code says which.
+  // It prints the frame that was chosen, counted from the timeline's start, once, or else nothing,
+  // and the exit code says which.
   claim before Console.print(line) {
-    any pick(_) returned some(frame) { line == "{frame}" }
+    any pick(list) returned some(frame) {
+      list.timeline.start <= frame <= list.timeline.end and line == "{frame - list.timeline.start}"
+    }
   }
 
   claim Console.print.calls.size == if result == 0 and pick called { 1 } else { 0 }
@@ -83,11 +84,11 @@ fn main() -> u8 {
   claim never uses Stdout except [Console.print, pick, cli.read, cli.report]
 
   options = cli.read<Options>("jumper") catch e { return cli.report(e) }
-  jump = pick(load(options.file.path())) catch failure {
-    return io.report(1, "jumper: {failure.message}")
-  }
+  list = load(options.file.path()) catch failure { return failure.report() }
+  timeline = list.timeline
+  jump = pick(list) catch failure { return failure.report() }
 
   frame = jump else return canceled
-  Console.print("{frame}")
+  Console.print("{timeline.number_of(frame)}")
   0
 }

@@ -108,3 +108,64 @@ test "it says so if there's no terminal" {
   Terminal.attached = false
   expect main() == 1 and Log.lines.any(line => line.contains("can't use the terminal"))
 }
+
+const broadcast = embed "../examples/broadcast.txt"
+
+fn expect_to_print(number: Int, list: [u8], keys: Str) {
+  run_as_written()
+  Fs.files["reel.txt"] = copy list
+  Stdin.after(1s, "{keys}\r")
+  expect main() == 0 and printed() == "{number}\n"
+}
+
+const down = "\x1b[B"
+
+test "the number that's printed counts from the timeline's start" {
+  (keys, number) = each(
+    ("credits", 51_250),
+    ("+3", 24_278),
+    ("10203", 4559),
+    ("1:2:3", 4559),
+    ("583000", 0),
+    ("0", 2698),
+    ("273000", 52_148),
+    ("1273000", 52_148),
+    ("590000", 900),
+    ("20000", 6296),
+  )
+  expect_to_print(number, broadcast, keys)
+}
+
+test "a marker below a timecode that's outside the timeline can still be chosen" {
+  expect_to_print(4559, broadcast, each("0010203", ".1.2.3") + "\r" + down)
+}
+
+test "a timeline needs no markers, and may be one frame long" {
+  (list, keys, number) = each(
+    ("start 00:59:00;02", "590000", 0),
+    ("start 00:59:00;02", "585929", 107_891),
+    ("start 01:00:00;00\nend 01:00:00;00\n01:00:00:00 start", "", 0),
+  )
+  expect_to_print(number, list, keys)
+}
+
+test "without a start, numbers count from midnight" {
+  expect_to_print(156_444, "01:00:00;00 Cold open\n01:27:00;02 End credits", "credits")
+}
+
+test "a wrong start or end, or a marker outside them, is reported with its line" {
+  run_as_written()
+  (lines, line_number) = each(
+    ("start 01:00:00;00 / start 01:00:00;00", 2),
+    ("start 01:01:00;00", 1),
+    ("start 1000000", 1),
+    ("start 01:00:00;00 reel 1", 1),
+    ("end", 1),
+    ("end 00:59:00;02 / 00:10:00;00 Slate / start 01:00:00;00", 1),
+    ("01:30:00;00 Late / 00:10:00;00 Early / start 01:00:00;00 / end 01:20:00;00", 1),
+    ("start 01:00:00;00 / 00:10:00;00 Early / oops", 3),
+  )
+  Fs.files["reel.txt"] = lines.replace(" / ", "\n").into_bytes()
+  expect main() == 1 and Stdout.out.is_empty()
+  expect Log.lines is [line] and line.starts_with("jumper: line {line_number}: ")
+}

@@ -11,7 +11,8 @@ const frames_per_short_minute = labels_per_minute - skipped_per_minute
 const frames_per_ten_minutes = labels_per_minute + 9 * frames_per_short_minute
 const frames_per_day = 24 * 6 * frames_per_ten_minutes
 
-// Frame 0 has the label 00:00:00;00.
+// Frame 0 has the label 00:00:00;00. The player counts from its timeline's start instead, so show
+// and print a frame by `Timeline.number_of`.
 pub type FrameNumber = Int where 0 <= it < frames_per_day
 
 pub const last_frame: FrameNumber = frames_per_day - 1

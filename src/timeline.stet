@@ -1,4 +1,4 @@
-// The part of the day that a timeline covers.
+// The part of the day that a timeline covers, and how its player counts frames.
 must not panic
 
 import ./timecode { FrameNumber, Hours, Label, label_of, last_frame }
@@ -13,6 +13,15 @@ Timeline is Shown {
 }
 
 pub fn Timeline.has(self, frame: FrameNumber) -> Bool { @start <= frame <= @end }
+
+// The number that the player knows a frame by.
+pub fn Timeline.number_of(self, frame: FrameNumber) -> Size {
+  require @has(frame)
+
+  claim @start + result == frame
+
+  frame - @start
+}
 
 // Whether a typed label may be given these hours, and is then inside the timeline once it's
 // snapped.

@@ -2,6 +2,7 @@
 import unicode
 import extra/term_ui as ui
 import extra/tui { Run, Style }
+import ./markers { MarkerList }
 import ./picker { Picker, Row }
 import ./timecode { FrameNumber, label_of }
 import ./timeline { Timeline }
@@ -14,14 +15,19 @@ const warning = Style { color: :magenta }
 const error = Style { color: :red, bold: true }
 
 // `jump` is the frame that the user chose, once they have.
-pub data App { picker: Picker, has_only_colons: Bool, jump: FrameNumber? = none }
+pub data App { picker: Picker, has_bounds: Bool, has_only_colons: Bool, jump: FrameNumber? = none }
+
+pub fn App.new(take list: MarkerList) -> App {
+  MarkerList { markers, timeline, has_bounds, has_only_colons } = take list
+  App { picker: Picker.new(markers, timeline), has_bounds, has_only_colons }
+}
 
 // This runs again after every key, so change the state only in response to one.
 pub fn show(edit app: App) {
   // A jump is only ever to the selected row.
   claim app.jump == old app.jump or (app.jump is not none and app.jump == app.picker.destination())
 
-  ui.panel("Jump to", height: :fill, padding: (1, 0), () => {
+  ui.panel(title(app), height: :fill, padding: (1, 0), () => {
     is_entered = search_field(edit app.picker)
     status_line(app.picker)
     rule_or_warning(app.has_only_colons)
@@ -34,6 +40,13 @@ pub fn show(edit app: App) {
 
   if ui.is_pressed(:escape) { ui.quit() }
   ui.label(" Enter jump   Up/Down choose   Ctrl-U clear   Esc cancel", style: muted)
+}
+
+// The top border has room to spare, so what's shown there takes no row and hides nothing.
+fn title(app: App) -> Text {
+  var text = "Jump to"
+  if app.has_bounds { text.add(" ─ Timeline {app.picker.timeline}") }
+  text
 }
 
 // Returns true when Enter is pressed.
@@ -73,12 +86,12 @@ fn row_list(edit state: Picker) {
 fn show_row(row: Row, timeline: Timeline) {
   match row {
     :marker(found) => destination_row(
-      found.marker.frame,
+      timeline.number_of(found.marker.frame),
       lit_runs("{label_of(found.marker.frame)}", found.lit_in_label),
       lit_runs(found.marker.name, found.lit_in_name),
     )
     :frame(frame) => destination_row(
-      frame,
+      timeline.number_of(frame),
       [Run { text: "{label_of(frame)}" }],
       [Run { text: "Go to this frame", style: Style { italic: true } }],
     )
@@ -87,13 +100,13 @@ fn show_row(row: Row, timeline: Timeline) {
   }
 }
 
-fn destination_row(frame: FrameNumber, label: List<Run>, name: List<Run>) {
+fn destination_row(number: Size, label: List<Run>, name: List<Run>) {
   ui.row(gap: 2, () => {
     ui.styled_text(label, wraps: false, width: :fixed(11))
     ui.styled_text(name, wraps: false, width: :fill)
 
     // The space keeps the number clear of the scrollbar.
-    ui.label("{frame} ", align: :right, width: :fixed(8))
+    ui.label("{number} ", align: :right, width: :fixed(8))
   })
 }
 

@@ -21,13 +21,7 @@ const reel = """
 type Screen { app: App, session: ui.Session }
 
 fn Screen.new(list: Str = reel, size: (Int, Int) = (60, 11)) -> Screen {
-  parsed = markers.parse(list)
-  app = App {
-    picker: Picker.new(parsed.markers, parsed.timeline),
-    has_only_colons: parsed.has_only_colons,
-  }
-
-  Screen { app, session: ui.Session.new(size) }
+  Screen { app: App.new(markers.parse(list)), session: ui.Session.new(size) }
 }
 
 // Sends the keys all at once, as a fast typist would, and returns what's then on the screen.
@@ -349,4 +343,38 @@ test "a timecode outside the timeline is refused with both its ends, and Enter d
 test "a field that's out of range is refused before the timeline has a say" {
   var screen = broadcast_screen()
   expect ui.highlighted_text(screen.press("10275")).trim() == "Refused: frames only go up to 29"
+}
+
+test "the screen shows the timeline's ends, and counts frames from its start" {
+  var screen = broadcast_screen()
+  expect screen.press("").text().trim_end() == """
+    ╭ Jump to ─ Timeline 00:58:30;00 to 01:27:30;00 ───────────────────────────────╮
+    │ a name, or digits such as 10203                                              │
+    │ 6 of 6 markers                                                               │
+    │ ──────────────────────────────────────────────────────────────────────────── │
+    │ 00:58:30;00  Bars and tone                                               0   │
+    │ 01:00:00;00  Cold open                                                2698   │
+    │ 01:01:02;03  Music in                                                 4559   │
+    │ 01:10:00;00  Act 2                                                   20680   │
+    │ 01:12:00;02  +3                                                      24278   │
+    │ 01:27:00;02  End credits                                             51250   │
+    ╰──────────────────────────────────────────────────────────────────────────────╯
+     Enter jump   Up/Down choose   Ctrl-U clear   Esc cancel
+    """
+  expect ui.highlighted_text(screen.press("273000")).words().list()
+    == ["01:27:30;00", "Go", "to", "this", "frame", "52148"]
+}
+
+test "either end is enough to show both, even if it's the default" {
+  var screen = Screen.new(each("start 00:00:00;00", "end 23:59:59;29"), (80, 12))
+  shown = screen.press("").text()
+  expect shown.contains("00:00:00;00 to 23:59:59;29") and shown.contains("0 of 0 markers")
+}
+
+test "a timeline of one frame shows its ends beside the warning about colons" {
+  var screen = Screen.new("start 01:00:00;00\nend 01:00:00;00\n01:00:00:00 start", (80, 12))
+  frame = screen.press("")
+  expect frame.text().contains("01:00:00;00 to 01:00:00;00")
+    and frame.text().contains(colon_warning)
+  expect ui.highlighted_text(frame).words().list() == ["01:00:00;00", "start", "0"]
 }
