@@ -1,4 +1,4 @@
-// jumper FILE
+// jumper [--at N] FILE
 //
 // Shows the markers in FILE, and prints the number of the frame that the user jumps to.
 import cli
@@ -10,13 +10,15 @@ import extra/term_ui as ui
 import ./markers { MarkerList }
 import ./view { App }
 import ./timecode { FrameNumber }
+import ./timeline { Timeline }
 
 // Picks one of a timeline's markers by name or timecode, and prints its frame number.
 data Options {
   file: cli.File,  // the marker list, with lines such as: 00:01:02;03 Opening titles
+  at: Int?,        // the frame that your player is on, counted as the printed numbers are
 }
 
-Options is cli.Cli { file as "FILE" }
+Options is cli.Cli { file as "FILE", at as "--at N" }
 
 // How long the program has to finish after a signal such as SIGTERM.
 const time_to_stop = 5s
@@ -37,8 +39,18 @@ fn load(path: Path) -> MarkerList {
   }
 }
 
+// Fails with a `cli.Error` if the timeline has no frame with that number.
+fn playhead_at(number: Int?, timeline: Timeline) -> FrameNumber? {
+  frame = timeline.frame_at(number else return none) else {
+    last = timeline.number_of(timeline.end)
+    fail cli.invalid("jumper", "--at has to be from 0 to {last}, which is the timeline's end")
+  }
+
+  frame
+}
+
 // Returns the frame that was chosen, or none if the user canceled.
-fn pick(take list: MarkerList) -> FrameNumber? {
+fn pick(take list: MarkerList, playhead: FrameNumber?) -> FrameNumber? {
   proved require markers.in_timeline_order(list.markers)
 
   // Ctrl-C or a signal never gives a frame.
@@ -48,7 +60,7 @@ fn pick(take list: MarkerList) -> FrameNumber? {
 
   claim if succeeds and result is not none { Signals.exit_with_signal never called }
 
-  var app = App.new(list)
+  var app = App.new(list, playhead)
 
   // The screen goes to the terminal even if the frame number is going to a player.
   (ending, received) = terminal.take_over_output(() => {
@@ -74,19 +86,20 @@ fn main() -> u8 {
   // It prints the frame that was chosen, counted from the timeline's start, once, or else nothing,
   // and the exit code says which.
   claim before Console.print(line) {
-    any pick(list) returned some(frame) {
+    any pick(list, _) returned some(frame) {
       list.timeline.start <= frame <= list.timeline.end and line == "{frame - list.timeline.start}"
     }
   }
 
   claim Console.print.calls.size == if result == 0 and pick called { 1 } else { 0 }
-  claim if any pick(_) returned jump { jump is not none } { result == 0 }
+  claim if any pick(_, _) returned jump { jump is not none } { result == 0 }
   claim never uses Stdout except [Console.print, pick, cli.read, cli.report]
 
   options = cli.read<Options>("jumper") catch e { return cli.report(e) }
   list = load(options.file.path()) catch failure { return failure.report() }
   timeline = list.timeline
-  jump = pick(list) catch failure { return failure.report() }
+  playhead = playhead_at(options.at, timeline) catch e { return cli.report(e) }
+  jump = pick(list, playhead) catch failure { return failure.report() }
 
   frame = jump else return canceled
   Console.print("{timeline.number_of(frame)}")

@@ -169,3 +169,27 @@ test "a wrong start or end, or a marker outside them, is reported with its line"
   expect main() == 1 and Stdout.out.is_empty()
   expect Log.lines is [line] and line.starts_with("jumper: line {line_number}: ")
 }
+
+test "the playhead may be on either end of the timeline, and moves no timecode" {
+  (at, label) = each(("0", "00:58:30;00"), ("20680", "01:10:00;00"), ("52148", "01:27:30;00"))
+  Env.arguments = each(["--at", copy at, "reel.txt"], ["reel.txt", "--at={at}"])
+  expect_to_print(4559, broadcast, "10203")
+  expect Stdout.out.contains("Playhead {label}")
+}
+
+test "a playhead that isn't one of the timeline's numbers is refused, and no screen is shown" {
+  run_as_written()
+  out_of_range = "--at has to be from 0 to 52148, which is the timeline's end"
+  (at, reason) = each(
+    ("52149", out_of_range),
+    ("-1", out_of_range),
+    ("9223372036854775807", out_of_range),
+    ("1:00", "--at has to be an integer"),
+    ("1.5", "--at has to be an integer"),
+    ("", "--at has to be an integer"),
+  )
+  Fs.files["reel.txt"] = copy broadcast
+  Env.arguments = ["--at", at, "reel.txt"]
+  expect main() == 2 and Stdout.out.is_empty()
+  expect Log.lines.any(line => line.contains(reason))
+}

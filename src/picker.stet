@@ -50,6 +50,7 @@ spec fn listed(rows: [Row]) -> [Marker] {
 pub type Picker {
   pub readonly markers: List<Marker>,
   pub readonly timeline: Timeline,
+  pub readonly playhead: FrameNumber?,
   pub readonly typed: Text = "",
   pub readonly reading: Reading,
   pub readonly rows: List<Row>,
@@ -60,12 +61,16 @@ pub type Picker {
   // The rows are never stale, so what `look_up` claims is true of any picker.
   claim (@reading, @rows) == look_up(@markers, @timeline, as_seen(@typed))
 
-pub fn Picker.new(take markers: List<Marker>, timeline: Timeline = whole_day) -> Picker {
-  claim result.markers == markers and result.timeline == timeline
+pub fn Picker.new(
+  take markers: List<Marker>,
+  timeline: Timeline = whole_day,
+  playhead: FrameNumber? = none,
+) -> Picker {
+  claim result.markers == markers and result.timeline == timeline and result.playhead == playhead
   claim result.typed == "" and result.selected == 0
 
   (reading, rows) = look_up(markers, timeline, "")
-  Picker { markers, timeline, reading, rows }
+  Picker { markers, timeline, playhead, reading, rows }
 }
 
 // The frame that Enter would jump to.
@@ -87,6 +92,7 @@ pub fn Picker.select(edit self, row: Size) {
     and @typed == old @typed
     and @markers == old @markers
     and @timeline == old @timeline
+    and @playhead == old @playhead
 
   @selected = row
 }
@@ -142,7 +148,7 @@ pub fn Picker.search(edit self, typed: Str) {
   }
 
   claim @typed == typed and @selected == 0 and @markers == old @markers
-  claim @timeline == old @timeline
+  claim @timeline == old @timeline and @playhead == old @playhead
 
   @typed = typed
   @selected = 0

@@ -23,6 +23,14 @@ pub fn Timeline.number_of(self, frame: FrameNumber) -> Size {
   frame - @start
 }
 
+// The frame that the player knows by a number, if the timeline has one.
+pub fn Timeline.frame_at(self, number: Int) -> FrameNumber? {
+  claim (result is not none) == (@start <= @start + number <= @end)
+  claim if result is some(frame) { frame == @start + number }
+
+  if 0 <= number <= @number_of(@end) { @start + number } else { none }
+}
+
 // Whether a typed label may be given these hours, and is then inside the timeline once it's
 // snapped.
 spec fn fits(timeline: Timeline, typed: Label, has_hours: Bool, hours: Hours) -> Bool {

@@ -17,9 +17,9 @@ const error = Style { color: :red, bold: true }
 // `jump` is the frame that the user chose, once they have.
 pub data App { picker: Picker, has_bounds: Bool, has_only_colons: Bool, jump: FrameNumber? = none }
 
-pub fn App.new(take list: MarkerList) -> App {
+pub fn App.new(take list: MarkerList, playhead: FrameNumber?) -> App {
   MarkerList { markers, timeline, has_bounds, has_only_colons } = take list
-  App { picker: Picker.new(markers, timeline), has_bounds, has_only_colons }
+  App { picker: Picker.new(markers, timeline, playhead), has_bounds, has_only_colons }
 }
 
 // This runs again after every key, so change the state only in response to one.
@@ -46,6 +46,7 @@ pub fn show(edit app: App) {
 fn title(app: App) -> Text {
   var text = "Jump to"
   if app.has_bounds { text.add(" ─ Timeline {app.picker.timeline}") }
+  if app.picker.playhead is some(frame) { text.add(" ─ Playhead {label_of(frame)}") }
   text
 }
 

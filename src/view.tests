@@ -20,8 +20,10 @@ const reel = """
 
 type Screen { app: App, session: ui.Session }
 
-fn Screen.new(list: Str = reel, size: (Int, Int) = (60, 11)) -> Screen {
-  Screen { app: App.new(markers.parse(list)), session: ui.Session.new(size) }
+fn Screen.new(list: Str = reel, size: (Int, Int) = (60, 11), at: Int? = none) -> Screen {
+  parsed = markers.parse(list)
+  playhead = at.map(number => parsed.timeline.frame_at(number) else panic("it's outside"))
+  Screen { app: App.new(parsed, playhead), session: ui.Session.new(size) }
 }
 
 // Sends the keys all at once, as a fast typist would, and returns what's then on the screen.
@@ -320,7 +322,7 @@ const broadcast = """
   END 01:27:30;00
   """
 
-fn broadcast_screen() -> Screen { Screen.new(broadcast, (80, 12)) }
+fn broadcast_screen(at: Int? = none) -> Screen { Screen.new(broadcast, (80, 12), at) }
 
 test "the notice of a snap shows the hour that was taken" {
   (typed, status) = each(
@@ -377,4 +379,29 @@ test "a timeline of one frame shows its ends beside the warning about colons" {
   expect frame.text().contains("01:00:00;00 to 01:00:00;00")
     and frame.text().contains(colon_warning)
   expect ui.highlighted_text(frame).words().list() == ["01:00:00;00", "start", "0"]
+}
+
+test "the playhead's label is shown, with the timeline's ends if the list has them" {
+  var bounded = broadcast_screen(at: 2698), unbounded = Screen.new(reel, (80, 12), at: 1800)
+  expect bounded.press("").text().lines()[0]
+    == "╭ Jump to ─ Timeline 00:58:30;00 to 01:27:30;00 ─ Playhead 01:00:00;00 ────────╮"
+  expect unbounded.press("").text().lines()[0]
+    == "╭ Jump to ─ Playhead 00:01:00;02 ──────────────────────────────────────────────╮"
+}
+
+test "the ends and the playhead change no other line and no jump, whatever the keys and the size" (
+  choices: List<u8>,
+) {
+  first_row = click(0)
+  keys = ["0", "1", "3", "s", backspace, up, down, page_up, page_down, wheel_down, first_row[..]]
+  pressed = choices.first_items(12).map(choice => copy keys[choice % keys.size])
+  size = (each(30, 80), each(1..12))
+  list = shots().replace(";", each(":", ";"))
+  var labeled = Screen.new("start 00:00:00;00\n{list}", size, at: 5), usual = Screen.new(list, size)
+  for key in [Text()] + pressed + ["\r"] {
+    (_, below_title) = labeled.press(key).text().cut('\n')
+    expect below_title == usual.press(key).text().cut('\n').1
+  }
+
+  expect labeled.app.jump == usual.app.jump
 }
