@@ -1,4 +1,5 @@
 // Reads a timecode as an editor types it: loose digits such as 10203, or fields such as 1:2:3.
+// With a sign before it, it's a step.
 import ./timecode { Frames, Hours, Label, Minutes, Seconds, as_number }
 
 part proofs/loose
@@ -24,6 +25,10 @@ spec fn separated(text: [u8]) -> List<List<u8>> { text.split_where(is_separator)
 pub spec fn looks_like_timecode(text: [u8]) -> Bool {
   (any byte in text { '0' <= byte <= '9' })
     and every byte in text { '0' <= byte <= '9' or is_separator(byte) }
+}
+
+pub spec fn looks_like_step(text: [u8]) -> Bool {
+  text.size > 0 and text[0] is '+' | '-' and looks_like_timecode(text[1..])
 }
 
 spec fn is_well_shaped(text: [u8]) -> Bool {
@@ -87,7 +92,7 @@ spec fn has_typed_fields(number: Int, text: [u8]) -> Bool {
         + typed_field(text, 0)
 }
 
-// Anything else that's typed can only be a name.
+// Anything else that's typed can only be a step or a name.
 pub fn is_timecode(text: Str) -> Bool {
   claim result == looks_like_timecode(text)
 
@@ -114,6 +119,30 @@ pub fn read_label(text: Str) -> Label {
   // These are all digits, so they only fail to parse if the number is huge.
   number = digits(text).to_int() else fail Refusal.hours
   label_from_number(number)
+}
+
+pub fn is_step(text: Str) -> Bool {
+  claim result == looks_like_step(text)
+
+  (text.starts_with("+") or text.starts_with("-")) and is_timecode(text[1..])
+}
+
+// Returns how many frames a step goes forward, which is negative if it goes back. Fails with a
+// Refusal.
+pub fn read_step(text: Str) -> Int {
+  require is_step(text)
+
+  claim if succeeds {
+    any label: Label {
+      spells(text.bytes[1..], label)
+        and result == label.snapped().frame_number() * if text[0] == '+' { 1 } else { -1 }
+    }
+  }
+
+  claim if fails refusal { has_fault(text.bytes[1..], refusal) }
+
+  length = read_label(text[1..]).snapped().frame_number()
+  if text.starts_with("+") { length } else { -length }
 }
 
 // Returns a timecode as loose digits, so 1:2:3 becomes 10203. An empty field is zero.

@@ -52,3 +52,14 @@ test "a timecode has hours from its seventh digit or its fourth field, even if t
   expect not has_hours(each("0", "10203", "010203", "1:2:3", "01:02;03", "5.."))
   expect has_hours(each("1010203", "0010203", "00000000", "1:1:2:3", ".1.2.3", ":::0"))
 }
+
+test "a step is a sign and then directly a timecode" {
+  expect is_step(each("+", "-") + each("0", "10", "1:2", "5..", "45", "102:03"))
+  expect not is_step(each("", "+", "-", "+.", "+ 3", "++3", "+-3", "3+", "3", "+3a", "é3", "−3"))
+}
+
+test "a step is as long as from midnight to its timecode, after snapping" {
+  (text, length) = each(("0", 0), ("10", 10), ("1.", 30), ("10000", 1800), ("100000", 17_982))
+  expect read_step("+{text}") == length and read_step("-{text}") == -length
+  expect read_step("+1000000") == 107_892
+}

@@ -193,3 +193,25 @@ test "a playhead that isn't one of the timeline's numbers is refused, and no scr
   expect main() == 2 and Stdout.out.is_empty()
   expect Log.lines.any(line => line.contains(reason))
 }
+
+test "a step goes forward or back from the playhead" {
+  (at, keys, number) = each(
+    (2698, "+10", 2708),
+    (2698, "-10", 2688),
+    (2698, "–10", 2688),
+    (2698, "+0", 2698),
+    (2698, "+10000", 4498),
+    (2698, "+100000", 20_680),
+    (20_680, "-100000", 2698),
+    (2698, "-13000", 0),
+    (2698, "+273000", 52_148),
+    (2698, "+3", 2701),
+  )
+  Env.arguments = ["--at", "{at}", "reel.txt"]
+  expect_to_print(number, broadcast, keys)
+}
+
+test "with a playhead, a marker named like a step is reached by Down, or by its sign alone" {
+  Env.arguments = ["--at", "2698", "reel.txt"]
+  expect_to_print(24_278, broadcast, each("+3{down}", "+"))
+}

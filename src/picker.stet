@@ -10,11 +10,18 @@ import ./words
 
 // What the typed text was taken to mean. The label has the hour that was taken, and may be one
 // that's skipped.
-pub type Reading = name | timecode(Label) | refused(Refusal) | outside
+pub type Reading = name | timecode(Label) | refused(Refusal) | outside | step
 
-spec fn is_reading_of(reading: Reading, text: [u8], timeline: Timeline) -> Bool {
+spec fn is_reading_of(
+  reading: Reading,
+  text: [u8],
+  timeline: Timeline,
+  has_playhead: Bool,
+) -> Bool {
   match reading {
-    :name => not loose.looks_like_timecode(text)
+    :name =>
+      not loose.looks_like_timecode(text) and not (has_playhead and loose.looks_like_step(text))
+    :step => has_playhead and loose.looks_like_step(text)
     :timecode(label) => any typed: Label {
       loose.spells(text, typed) and timeline.place(typed, loose.reaches_hours(text)) == some(label)
     }
@@ -27,7 +34,7 @@ spec fn is_reading_of(reading: Reading, text: [u8], timeline: Timeline) -> Bool 
 
 pub type Row =
   | marker(Match)
-  // A typed timecode that has no marker.
+  // The frame of a typed timecode or step, if it has no marker.
   | frame(FrameNumber)
   // A refusal has a row so that it's selected, and Enter can't land on a marker that looks similar.
   | refused(Refusal)
@@ -59,7 +66,7 @@ pub type Picker {
   claim @selected < @rows.size or @selected == 0
 
   // The rows are never stale, so what `look_up` claims is true of any picker.
-  claim (@reading, @rows) == look_up(@markers, @timeline, as_seen(@typed))
+  claim (@reading, @rows) == look_up(@markers, @timeline, @playhead, as_seen(@typed))
 
 pub fn Picker.new(
   take markers: List<Marker>,
@@ -69,7 +76,7 @@ pub fn Picker.new(
   claim result.markers == markers and result.timeline == timeline and result.playhead == playhead
   claim result.typed == "" and result.selected == 0
 
-  (reading, rows) = look_up(markers, timeline, "")
+  (reading, rows) = look_up(markers, timeline, playhead, "")
   Picker { markers, timeline, playhead, reading, rows }
 }
 
@@ -105,7 +112,7 @@ pub fn Picker.search(edit self, typed: Str) {
 
   // The same, from the text itself, so that no slip in reading it can move the jump.
   spec text = as_seen(typed)
-  claim is_reading_of(@reading, text, @timeline)
+  claim is_reading_of(@reading, text, @timeline, @playhead is not none)
   claim every label: Label {
     if loose.spells(text, label) {
       @destination() == @timeline.place(label, loose.reaches_hours(text))
@@ -152,7 +159,7 @@ pub fn Picker.search(edit self, typed: Str) {
 
   @typed = typed
   @selected = 0
-  (@reading, @rows) = look_up(@markers, @timeline, as_seen(typed))
+  (@reading, @rows) = look_up(@markers, @timeline, @playhead, as_seen(typed))
 }
 
 // The typed text without the spaces around it, or the invisible characters in it, and with plain
@@ -171,7 +178,12 @@ spec fn lists_similar(rows: [Marker], markers: [Marker], text: Str, digits: Str)
   ) and if in_timeline_order(markers) { search.is_ranked(rows, text, digits) }
 }
 
-fn look_up(markers: [Marker], timeline: Timeline, text: Str) -> (Reading, List<Row>) {
+fn look_up(
+  markers: [Marker],
+  timeline: Timeline,
+  playhead: FrameNumber?,
+  text: Str,
+) -> (Reading, List<Row>) {
   // The markers on a typed frame come first, and then the others that match.
   claim if result.0 is :timecode(label) {
     frame = label.snapped().frame_number()
@@ -189,6 +201,10 @@ fn look_up(markers: [Marker], timeline: Timeline, text: Str) -> (Reading, List<R
 
   claim if result.0 is :outside {
     lists_similar(listed(result.1), markers, text, loose.digits(text))
+  }
+
+  if playhead is some(from) and loose.is_step(text) {
+    return (:step, step_rows(markers, timeline, from, text))
   }
 
   if not loose.is_timecode(text) { return (:name, rows_of(search.by_name(markers, text))) }
@@ -220,6 +236,22 @@ fn look_up(markers: [Marker], timeline: Timeline, text: Str) -> (Reading, List<R
   (:timecode(label), rows)
 }
 
+// Returns where a step lands or why it's refused, and then the other markers that it names.
+fn step_rows(markers: [Marker], timeline: Timeline, from: FrameNumber, text: Str) -> List<Row> {
+  require loose.is_step(text)
+
+  length = loose.read_step(text) catch refusal {
+    return [Row.refused(refusal)] + rows_of(search.by_name(markers, text))
+  }
+
+  frame = timeline.frame_at(timeline.number_of(from) + length)
+    else return [Row.outside] + rows_of(search.by_name(markers, text))
+
+  // A step's digits aren't those of the label that it lands on, so none are lit.
+  others = markers.filter(marker => marker.frame != frame)
+  rows_at(markers, frame, digits: "") + rows_of(search.by_name(others, text))
+}
+
 // Returns the markers at a typed frame, or else the frame itself.
 fn rows_at(markers: [Marker], frame: FrameNumber, digits: Str) -> List<Row> {
   claim result.size > 0 and result[0].destination() == some(frame)
@@ -238,7 +270,7 @@ fn rows_of(matches: [Match]) -> List<Row> {
 
 // The harm to rule out: typing one style of quote or dash, and landing where another wouldn't.
 pub proof fn typed_text_counts_as_its_plain_form(a: Picker, b: Picker) {
-  require a.markers == b.markers and a.timeline == b.timeline
+  require a.markers == b.markers and a.timeline == b.timeline and a.playhead == b.playhead
   require punctuation.plain(a.typed) == punctuation.plain(b.typed)
 
   claim a.rows == b.rows

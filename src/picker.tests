@@ -7,15 +7,16 @@ const reel = """
   01:02:07;25 Credits
   """
 
-fn after_typing(typed: Str, list: Str = reel) -> Picker {
+fn after_typing(typed: Str, list: Str = reel, at: Int? = none) -> Picker {
   parsed = markers.parse(list)
-  var picker = Picker.new(parsed.markers, parsed.timeline)
+  playhead = at.map(number => parsed.timeline.frame_at(number) else panic("it's outside"))
+  var picker = Picker.new(parsed.markers, parsed.timeline, playhead)
   picker.search(typed)
   picker
 }
 
-fn rows_for(typed: Str, list: Str = reel) -> List<Text> {
-  after_typing(typed, list).rows.map(row => match row {
+fn rows_for(typed: Str, list: Str = reel, at: Int? = none) -> List<Text> {
+  after_typing(typed, list, at).rows.map(row => match row {
     :marker(found) => copy found.marker.name
     :frame(frame) => "frame {frame}"
     :refused(refusal) => "refused {refusal.name}"
@@ -502,4 +503,86 @@ test "a timecode lands on the timeline's first frame that has its fields, or els
   var picker = Picker.new([], Timeline { start, end })
   picker.search(each(copy typed, typed.replace(":", "").replace(";", "")))
   expect picker.destination() == expected
+}
+
+test "a step's row comes first, and a marker that's named like it is listed below" {
+  expect rows_for("+3", broadcast, at: 2698) == ["frame 107895", "+3"]
+  expect rows_for("+100000", broadcast, at: 2698) == ["Act 2"]
+  expect rows_for("+3", broadcast, at: 52_146) == ["outside", "+3"]
+  expect rows_for("+45", "00:00:01;00 Gain +45", at: 0) == ["refused frames", "Gain +45"]
+  expect rows_for("-102:03", "00:00:01;00 A–102:03", at: 0) == ["refused shape", "A–102:03"]
+}
+
+test "a marker that a step lands on is listed once with nothing lit, even if it's named like it" {
+  expect after_typing("+3", broadcast, at: 24_275).rows is [:marker(found)]
+    and found == Match { marker: found.marker }
+    and found.marker.name == "+3"
+}
+
+test "a sign makes a name without a playhead, or without a timecode directly after it" {
+  expect rows_for("+3", broadcast) == ["+3"]
+  expect rows_for(each("+", "+ 3"), broadcast, at: 2698) == ["+3"]
+}
+
+test "any dash that counts as a plain one steps back, whatever is unseen around it" {
+  dash = each("-", "\u{2010}", "\u{2011}", "–", "—")
+  expect after_typing(each("{dash}10", " \u{200e}{dash}\u{200e}10 "), at: 25).destination() == 15
+}
+
+test "a step that leaves the day is refused, and doesn't wrap around midnight" {
+  expect rows_for("-1", "", at: 0) == ["outside"]
+  expect rows_for("+1", "", at: timecode.last_frame) == ["outside"]
+  expect after_typing("+23595929", "", at: 0).destination() == timecode.last_frame
+  expect rows_for("+24000000", "", at: 0) == ["refused hours"]
+}
+
+test "below a step come the other markers that its text finds without a playhead" (
+  drawn: List<List<Piece>>,
+  from: u8,
+) {
+  prefix = each("", "-")
+  var list = List<Marker>()
+  for index, name in drawn.first_items(20) {
+    written = name.first_items(4).map(piece => piece.written).join("")
+    list.push(Marker { frame: index / 3, name: prefix + written })
+  }
+
+  var stepping = Picker.new(list, playhead: from % 8), naming = Picker.new(list)
+  for text in ["-1", "-45", "-145:1"] {
+    stepping.search(text)
+    naming.search(text)
+    landing = stepping.destination()
+    here = list.filter(marker => marker.frame == landing)
+    expect landing == if text == "-1" { FrameNumber.of(Int(from) % 8 - 1) } else { none }
+    expect stepping.rows[..here.size] == here.map(marker => Row.marker(Match { marker }))
+    expect stepping.rows[max(here.size, 1)..]
+      == naming.rows.filter(row => row.destination() != landing)
+  }
+}
+
+test "a step is never cut short, and the opposite step comes back" (frames: [FrameNumber; 4]) {
+  // The playhead and the target may be anywhere from one end of the timeline to the other.
+  [start, a, b, end] = frames.sorted() else panic("there are four")
+  (from, to) = each((a, b), (b, a), (start, end), (end, start))
+  (there, back) = if from <= to { ("+", "-") } else { ("-", "+") }
+  length = timecode.label_of((to - from).abs())
+  var picker = Picker.new([], Timeline { start, end }, from)
+  picker.search("{there}{length}")
+  expect picker.destination() == to
+
+  picker = Picker.new([], Timeline { start, end }, to)
+  picker.search("{back}{length}")
+  expect picker.destination() == from
+
+  if from != to {
+    shorter = if from < to {
+      Timeline { start, end: to - 1 }
+    } else {
+      Timeline { start: to + 1, end }
+    }
+
+    picker = Picker.new([], shorter, from)
+    picker.search("{there}{length}")
+    expect picker.rows == [:outside]
+  }
 }

@@ -405,3 +405,46 @@ test "the ends and the playhead change no other line and no jump, whatever the k
 
   expect labeled.app.jump == usual.app.jump
 }
+
+test "a step has no notice of a snap, and lights nothing on the marker that it lands on" {
+  var screen = broadcast_screen(at: 2698)
+  snapped = screen.press("+10000")
+  expect ui.highlighted_text(snapped).words().last() == "4498"
+  expect snapped.text().contains("0 of 6 markers") and not snapped.text().contains("snaps")
+
+  on_marker = screen.press("0")
+  expect ui.highlighted_text(on_marker).contains("Act 2") and lit_lines(on_marker).is_empty()
+  expect lit_lines(screen.press("{ctrl_u}+3")) == ["+3"]
+}
+
+test "a step is refused for its fields or for leaving the timeline, and Enter does nothing" {
+  outside = "the timeline runs from 00:58:30;00 to 01:27:30;00"
+  (typed, reason) =
+    each(("-13001", outside), ("+273001", outside), ("+45", "frames only go up to 29"))
+  var screen = broadcast_screen(at: 2698)
+  expect ui.highlighted_text(screen.press("{typed}\r")).trim() == "Refused: {reason}"
+  expect not screen.session.has_quit() and screen.app.jump is none
+}
+
+test "in any timeline, the chosen row's number is how far its label is from the start" (
+  timeline: Timeline,
+  drawn: List<FrameNumber>,
+  choices: List<u8>,
+) {
+  numbers = drawn.first_items(8).map(frame => frame % (timeline.end - timeline.start + 1))
+  lines = numbers.map(number => "{label_of(timeline.start + number)} Shot -{number}\n")
+  list = "start {label_of(timeline.start)}\nend {label_of(timeline.end)}\n" + lines.join("")
+  var screen = Screen.new(list, (80, 12), at: numbers.first())
+  keys = ["0", "1", "2", "5", ":", down, up]
+  typed = choices.first_items(8).map(choice => keys[choice % keys.size]).join("")
+  row = ui.highlighted_text(screen.press(each("", "+", "-") + typed))
+  _ = screen.press("\r")
+  if row.is_empty() or row.contains("Refused") {
+    expect screen.app.jump is none
+  } else {
+    expect screen.app.jump is some(frame)
+      and timeline.start <= frame <= timeline.end
+      and row.starts_with("{label_of(frame)}")
+      and row.words().last() == "{frame - timeline.start}"
+  }
+}
