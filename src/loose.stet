@@ -115,6 +115,7 @@ pub fn read_label(text: Str) -> Label {
   // No text has a fault and also spells a label, so these say just when it's refused.
   claim if succeeds { spells(text, result) }
   claim if fails refusal { has_fault(text, refusal) }
+  claim if succeeds and not reaches_hours(text) { result.hours == 0 }
 
   // These are all digits, so they only fail to parse if the number is huge.
   number = digits(text).to_int() else fail Refusal.hours

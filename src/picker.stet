@@ -129,6 +129,11 @@ pub fn Picker.search(edit self, typed: Str) {
     if @timeline == whole_day and loose.spells(text, label) { @reading == :timecode(label) }
   }
 
+  // A step's rows are those that `step_rows` makes claims about.
+  claim if @reading is :step {
+    @playhead is some(from) and @rows == step_rows(@markers, @timeline, from, text)
+  }
+
   // A name has a row for each of its matches, in their order.
   claim if @reading is :name {
     listed(@rows) == search.markers_of(search.by_name(@markers, text))
@@ -240,6 +245,33 @@ fn look_up(
 fn step_rows(markers: [Marker], timeline: Timeline, from: FrameNumber, text: Str) -> List<Row> {
   require loose.is_step(text)
 
+  // It goes its whole length, or else nowhere.
+  claim result.size > 0
+  claim every label: Label {
+    if loose.spells(text.bytes[1..], label) {
+      frames = label.snapped().frame_number()
+      target = if text[0] == '+' { from + frames } else { from - frames }
+      match result[0].destination() {
+        some(frame) => frame == target and timeline.start <= target <= timeline.end
+        none => result[0] is :outside and not timeline.start <= target <= timeline.end
+      }
+    }
+  }
+
+  claim if result[0].destination() is not none {
+    any label: Label { loose.spells(text.bytes[1..], label) }
+  }
+
+  claim every refusal: Refusal {
+    if loose.has_fault(text.bytes[1..], refusal) { result[0] is :refused(_) }
+  }
+
+  claim listed(result) == match result[0].destination() {
+    some(frame) => markers.filter(marker => marker.frame == frame)
+      + search.markers_of(search.by_name(markers.filter(marker => marker.frame != frame), text))
+    none => search.markers_of(search.by_name(markers, text))
+  }
+
   length = loose.read_step(text) catch refusal {
     return [Row.refused(refusal)] + rows_of(search.by_name(markers, text))
   }
@@ -275,4 +307,24 @@ pub proof fn typed_text_counts_as_its_plain_form(a: Picker, b: Picker) {
 
   claim a.rows == b.rows
   claim if a.selected == b.selected { a.destination() == b.destination() }
+}
+
+// The harm to rule out: stepping one way and then the other, and ending up on another frame.
+pub proof fn the_opposite_step_comes_back(
+  markers: [Marker],
+  timeline: Timeline,
+  from: FrameNumber,
+  there: Str,
+  back: Str,
+) {
+  require timeline.has(from), loose.is_step(there), loose.is_step(back)
+  require back[0] != there[0] and back.bytes[1..] == there.bytes[1..]
+
+  claim if step_rows(markers, timeline, from, there) returns first {
+    if first[0].destination() is some(landed) {
+      if step_rows(markers, timeline, landed, back) returns second {
+        second[0].destination() == some(from)
+      }
+    }
+  }
 }

@@ -49,6 +49,8 @@ pub fn Timeline.place(self, typed: Label, has_hours: Bool) -> Label? {
     if fits(self, typed, has_hours, hours) { result is some(label) and label.hours <= hours }
   }
 
+  claim if self == whole_day and (has_hours or typed.hours == 0) { result == some(typed) }
+
   for hours in 0..24 {
     if has_hours and hours != typed.hours { continue }
     label = Label { ..typed, hours }
