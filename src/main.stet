@@ -52,6 +52,7 @@ fn playhead_at(number: Int?, timeline: Timeline) -> FrameNumber? {
 // Returns the frame that was chosen, or none if the user canceled.
 fn pick(take list: MarkerList, playhead: FrameNumber?) -> FrameNumber? {
   proved require markers.in_timeline_order(list.markers)
+  proved require markers.all_inside(list.markers, list.timeline)
 
   // Ctrl-C or a signal never gives a frame.
   claim if succeeds and result is not none {

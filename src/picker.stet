@@ -1,7 +1,7 @@
 // The picker's state: what's typed, the rows that it brings up, and which one is selected.
 import unicode
 import ./loose { Refusal }
-import ./markers { Marker, in_timeline_order }
+import ./markers { Marker, all_inside, in_timeline_order }
 import ./punctuation
 import ./search { Match }
 import ./timecode { FrameNumber, Label }
@@ -54,6 +54,12 @@ spec fn listed(rows: [Row]) -> [Marker] {
   rows.flat_map(row => if row is :marker(found) { [found.marker] } else { [] })
 }
 
+spec fn stay_inside(rows: [Row], timeline: Timeline) -> Bool {
+  every row in rows {
+    if row.destination() is some(frame) { timeline.start <= frame <= timeline.end }
+  }
+}
+
 pub type Picker {
   pub readonly markers: List<Marker>,
   pub readonly timeline: Timeline,
@@ -64,6 +70,10 @@ pub type Picker {
   pub readonly selected: Size = 0,
 }
   claim @selected < @rows.size or @selected == 0
+  claim all_inside(@markers, @timeline)
+
+  // The harm to rule out: a row that would send the player outside its timeline.
+  claim stay_inside(@rows, @timeline)
 
   // The rows are never stale, so what `look_up` claims is true of any picker.
   claim (@reading, @rows) == look_up(@markers, @timeline, @playhead, as_seen(@typed))
@@ -73,6 +83,8 @@ pub fn Picker.new(
   timeline: Timeline = whole_day,
   playhead: FrameNumber? = none,
 ) -> Picker {
+  proved require all_inside(markers, timeline)
+
   claim result.markers == markers and result.timeline == timeline and result.playhead == playhead
   claim result.typed == "" and result.selected == 0
 
@@ -87,6 +99,8 @@ pub fn Picker.destination(self) -> FrameNumber? {
     some(:frame(frame)) => some(frame)
     else => none
   }
+
+  claim if result is some(frame) { @timeline.start <= frame <= @timeline.end }
 
   (try @rows.get(@selected)).destination()
 }
@@ -208,6 +222,8 @@ fn look_up(
     lists_similar(listed(result.1), markers, text, loose.digits(text))
   }
 
+  claim if all_inside(markers, timeline) { stay_inside(result.1, timeline) }
+
   if playhead is some(from) and loose.is_step(text) {
     return (:step, step_rows(markers, timeline, from, text))
   }
@@ -272,6 +288,8 @@ fn step_rows(markers: [Marker], timeline: Timeline, from: FrameNumber, text: Str
     none => search.markers_of(search.by_name(markers, text))
   }
 
+  claim if all_inside(markers, timeline) { stay_inside(result, timeline) }
+
   length = loose.read_step(text) catch refusal {
     return [Row.refused(refusal)] + rows_of(search.by_name(markers, text))
   }
@@ -288,6 +306,7 @@ fn step_rows(markers: [Marker], timeline: Timeline, from: FrameNumber, text: Str
 fn rows_at(markers: [Marker], frame: FrameNumber, digits: Str) -> List<Row> {
   claim result.size > 0 and result[0].destination() == some(frame)
   claim listed(result) == markers.filter(marker => marker.frame == frame)
+  claim every row in result { row.destination() == some(frame) }
 
   here = markers.filter(marker => marker.frame == frame)
   if here.is_empty() { return [:frame(frame)] }

@@ -62,6 +62,8 @@ pub fn by_name(markers: [Marker], typed: Str) -> List<Match> {
   // Grouping loses and repeats no match.
   claim is_permutation(markers_of(result), matched)
 
+  claim every found in result { markers.has(found.marker) }
+
   // No other name comes before one that was typed in full.
   claim if has_words {
     every found in result {
@@ -133,6 +135,8 @@ pub fn by_name(markers: [Marker], typed: Str) -> List<Match> {
 // Returns the markers whose names have each typed word's letters, with the best first. Ties go to
 // the shorter name. The order of the typed words makes no difference.
 fn by_letters(markers: [Marker], typed: Str) -> List<Match> {
+  claim every found in result { markers.has(found.marker) }
+
   // The matcher doesn't part words at every kind of space.
   plainly_spaced = unicode.words(typed).join(" ")
 
@@ -171,6 +175,7 @@ pub fn by_timecode(markers: [Marker], typed: Str, digits: Str) -> List<Match> {
     markers_of(result),
     markers.filter(marker => timecode_score(marker, typed, digits) is not none),
   )
+  claim every found in result { markers.has(found.marker) }
   claim if in_timeline_order(markers) { is_ranked(markers_of(result), typed, digits) }
 
   label_query = fuzzy.query(digits)

@@ -2,7 +2,7 @@
 import unicode
 import extra/term_ui as ui
 import extra/tui { Run, Style }
-import ./markers { MarkerList }
+import ./markers { MarkerList, all_inside }
 import ./picker { Picker, Row }
 import ./timecode { FrameNumber, label_of }
 import ./timeline { Timeline }
@@ -18,6 +18,8 @@ const error = Style { color: :red, bold: true }
 pub data App { picker: Picker, has_bounds: Bool, has_only_colons: Bool, jump: FrameNumber? = none }
 
 pub fn App.new(take list: MarkerList, playhead: FrameNumber?) -> App {
+  proved require all_inside(list.markers, list.timeline)
+
   MarkerList { markers, timeline, has_bounds, has_only_colons } = take list
   App { picker: Picker.new(markers, timeline, playhead), has_bounds, has_only_colons }
 }
