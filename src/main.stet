@@ -13,6 +13,18 @@ import ./timecode { FrameNumber }
 import ./timeline { Timeline }
 
 // Picks one of a timeline's markers by name or timecode, and prints its frame number.
+//
+// FILE may have a line such as `start 00:58:30;00` and one such as `end 01:27:30;00`, for the
+// timeline's first and last frames. By default it's the whole day, and it can't cross midnight.
+// Frame numbers count from the start, which is 0, and a jump outside the timeline is refused.
+//
+// A timecode that's typed with no hours, such as 10203 or 1:2:3, takes the earliest hour that puts
+// it inside the timeline. Typed hours are kept, even if they're zero.
+//
+// With --at, a + or - directly before a timecode steps from the playhead: +10 goes ten frames on,
+// and -100 one second back. Pass the number that one jump printed as the next one's --at.
+//
+// The top of the screen shows the timeline's ends if FILE gives either, and the playhead with --at.
 data Options {
   file: cli.File,  // the marker list, with lines such as: 00:01:02;03 Opening titles
   at: Int?,        // the frame that your player is on, counted as the printed numbers are

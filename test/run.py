@@ -5,11 +5,13 @@ import os
 import pty
 import select
 import struct
+import subprocess
 import tempfile
 import termios
 
 PROGRAM = os.environ["PROGRAM"]
 EXAMPLE = os.path.join(os.path.dirname(os.path.abspath(__file__)), "../examples/documentary.txt")
+BROADCAST = os.path.join(os.path.dirname(EXAMPLE), "broadcast.txt")
 LEAVE_SCREEN = b"\x1b[?1049l"
 
 
@@ -59,6 +61,21 @@ captured = ["sh", "-c", 'frame=$("$0" "$1"); echo "$? <$frame>"', PROGRAM, EXAMP
 check(captured, "credits\r", (0, "0 <48552>"))
 check(captured, "credits\x1b", (0, "130 <>"))
 
+# One jump's number is the next one's playhead, as in README.md's script.
+step = ["sh", "-c", 'frame=$("$0" --at "$2" "$1") && echo "$frame"', PROGRAM, BROADCAST]
+at = "0"
+for typed, landing in [("0", "2698"), ("+100000", "20680"), ("–100000", "2698"), ("-13000", "0")]:
+    check(step + [at], typed + "\r", (0, landing))
+    at = landing
+
+for wrong in ["52149", "-1", "1:00"]:
+    refused = subprocess.run([PROGRAM, BROADCAST, "--at", wrong], capture_output=True, text=True)
+    assert refused.returncode == 2 and refused.stdout == "" and "--at" in refused.stderr, refused
+
+usage = subprocess.run([PROGRAM, "--help"], capture_output=True, text=True, check=True).stdout
+for topic in ["start 00:58:30;00", "midnight", "earliest hour", "--at N", "+10"]:
+    assert topic in usage, f"--help doesn't mention {topic}"
+
 # A terminal sends a curly quote as three bytes, and either kind finds the other.
 with tempfile.NamedTemporaryFile("w", encoding="utf-8") as pasted_names:
     pasted_names.write("00:00:10;00 Tom's take two\n00:00:20;00 Tom’s take\n")
@@ -83,6 +100,12 @@ with tempfile.NamedTemporaryFile("w") as day:
     quiet = ["sh", "-c", 'exec "$0" "$1" 2>/dev/null', PROGRAM, day.name]
     check(quiet, "shot 86399\r", (0, "2589407"))
     check(quiet, "23590000\r", (0, "2587610"))
+
+    # Its start comes last, after every marker that has to be inside it.
+    day.write("start 00:00:00;29\n")
+    day.flush()
+    stepping = ["sh", "-c", 'exec "$0" --at 2589378 "$1" 2>/dev/null', PROGRAM, day.name]
+    check(stepping, "-23595900\r", (0, "0"))
 
 # The order of the words still decides between two names of several thousand bytes.
 with tempfile.NamedTemporaryFile("w") as pair:
