@@ -141,6 +141,8 @@ fn frame_labeled(written: Str) -> FrameNumber {
 
   label = loose.read_label(written) catch refusal { fail Problem.out_of_range(refusal) }
   if label.is_skipped() { fail Problem.skipped(label) }
+
+  // A label that isn't skipped is its own frame's label.
   proof timecode.a_label_survives_the_round_trip(label)
   label.frame_number()
 }
