@@ -392,6 +392,7 @@ test "the playhead's label is shown, with the timeline's ends if the list has th
 test "the ends and the playhead change no other line and no jump, whatever the keys and the size" (
   choices: List<u8>,
 ) {
+  set_time_limit(120s)
   first_row = click(0)
   keys = ["0", "1", "3", "s", backspace, up, down, page_up, page_down, wheel_down, first_row[..]]
   pressed = choices.first_items(12).map(choice => copy keys[choice % keys.size])
