@@ -1,5 +1,13 @@
 # Notes
 
+## Open questions
+- Should a typed timecode or step that lands on a marker take the pre-roll? The pre-roll's ticket
+  says that a marker found by typing does, but rules 5 and 11 say that it lands on that very frame.
+  The rules win, so with `--pre-roll 60` in the broadcast example, `music` prints 4499 and `10203`
+  prints 4559, though both rows are "Music in".
+- Where should a marker land if it's nearer to the start than the pre-roll is long? A full pre-roll
+  would break rule 6, so it lands on the start, and isn't refused.
+
 ## Rules that must always hold
 1. A frame number turned into its label and back is the same frame.
 2. Labels rise with frame numbers, and the only ones left out are the first two of each minute that
@@ -10,17 +18,21 @@
 5. When I type a timecode or a step and press Enter, I land on that frame, or nowhere if it's
    refused. A marker that only looks like it never takes the jump.
 6. No jump leaves the timeline, and counting the printed number of frames from its start gives the
-   label on the row that I chose. If I cancel, nothing is printed.
+   label on the row that I chose, which is the one after "from" if it has two. If I cancel, nothing
+   is printed.
 7. Every marker that matches what I typed is listed once, with the characters that matched lit. One
    that a step lands on is listed for its frame, so it has nothing lit.
 8. When I type a marker's whole name, and it doesn't read as a timecode or a step, Enter takes me to
-   a marker with that name, whatever the others are called.
+   a marker with that name, less any pre-roll, whatever the others are called.
 9. Swapping one of the quotes or dashes that README.md lists for its plain form, in a name or in
    what I type, never changes which markers are listed, their order, or where Enter takes me.
 10. The warning about colons changes no jump, and only the frame's number is printed.
 11. A step, and then the opposite step from where I landed, brings me back to the same frame.
 12. A list with no start or end, opened without `--at`, is a timeline of the whole day: its numbers
     count from 00:00:00;00, missing hours are zero, nothing is a step, and no ends are shown.
+13. The number on the row that I choose is the number that's printed.
+14. A pre-roll never changes which markers are listed, their order, or which characters match.
+15. Without `--pre-roll`, or with 0, every row lands on its own frame, and none shows "from".
 
 ## Other rules
 - The rate is 29.97 fps, so frames run from 00 to 29. Hours run from 00 to 23.
@@ -78,3 +90,6 @@
   nothing. The ends are shown if the list gives either, even as the default.
 - `--at` is compared with the timeline once the list is read, so a wrong list is reported before a
   number that's out of range.
+- Only the first row of a typed timecode or step goes without the pre-roll, however it comes to be
+  selected. Every marker below it has the pre-roll, even a second one on that same frame.
+- A pre-roll may be longer than the timeline. One that's wrong is reported before the list is read.
