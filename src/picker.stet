@@ -41,7 +41,8 @@ pub type Row =
   // The refusal of a jump that would leave the timeline.
   | outside
 
-pub fn Row.destination(self) -> FrameNumber? {
+// The frame whose label the row begins with.
+pub fn Row.own_frame(self) -> FrameNumber? {
   match self {
     :marker(found) => found.marker.frame
     :frame(frame) => frame
@@ -56,7 +57,7 @@ spec fn listed(rows: [Row]) -> [Marker] {
 
 spec fn stay_inside(rows: [Row], timeline: Timeline) -> Bool {
   every row in rows {
-    if row.destination() is some(frame) { timeline.start <= frame <= timeline.end }
+    if row.own_frame() is some(frame) { timeline.start <= frame <= timeline.end }
   }
 }
 
@@ -102,7 +103,7 @@ pub fn Picker.destination(self) -> FrameNumber? {
 
   claim if result is some(frame) { @timeline.start <= frame <= @timeline.end }
 
-  (try @rows.get(@selected)).destination()
+  (try @rows.get(@selected)).own_frame()
 }
 
 pub fn Picker.select(edit self, row: Size) {
@@ -267,14 +268,14 @@ fn step_rows(markers: [Marker], timeline: Timeline, from: FrameNumber, text: Str
     if loose.spells(text.bytes[1..], label) {
       frames = label.snapped().frame_number()
       target = if text[0] == '+' { from + frames } else { from - frames }
-      match result[0].destination() {
+      match result[0].own_frame() {
         some(frame) => frame == target and timeline.start <= target <= timeline.end
         none => result[0] is :outside and not timeline.start <= target <= timeline.end
       }
     }
   }
 
-  claim if result[0].destination() is not none {
+  claim if result[0].own_frame() is not none {
     any label: Label { loose.spells(text.bytes[1..], label) }
   }
 
@@ -282,7 +283,7 @@ fn step_rows(markers: [Marker], timeline: Timeline, from: FrameNumber, text: Str
     if loose.has_fault(text.bytes[1..], refusal) { result[0] is :refused(_) }
   }
 
-  claim listed(result) == match result[0].destination() {
+  claim listed(result) == match result[0].own_frame() {
     some(frame) => markers.filter(marker => marker.frame == frame)
       + search.markers_of(search.by_name(markers.filter(marker => marker.frame != frame), text))
     none => search.markers_of(search.by_name(markers, text))
@@ -304,9 +305,9 @@ fn step_rows(markers: [Marker], timeline: Timeline, from: FrameNumber, text: Str
 
 // Returns the markers at a typed frame, or else the frame itself.
 fn rows_at(markers: [Marker], frame: FrameNumber, digits: Str) -> List<Row> {
-  claim result.size > 0 and result[0].destination() == some(frame)
+  claim result.size > 0 and result[0].own_frame() == some(frame)
   claim listed(result) == markers.filter(marker => marker.frame == frame)
-  claim every row in result { row.destination() == some(frame) }
+  claim every row in result { row.own_frame() == some(frame) }
 
   here = markers.filter(marker => marker.frame == frame)
   if here.is_empty() { return [:frame(frame)] }
@@ -340,9 +341,9 @@ pub proof fn the_opposite_step_comes_back(
   require back[0] != there[0] and back.bytes[1..] == there.bytes[1..]
 
   claim if step_rows(markers, timeline, from, there) returns first {
-    if first[0].destination() is some(landed) {
+    if first[0].own_frame() is some(landed) {
       if step_rows(markers, timeline, landed, back) returns second {
-        second[0].destination() == some(from)
+        second[0].own_frame() == some(from)
       }
     }
   }

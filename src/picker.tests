@@ -103,7 +103,7 @@ const takes = """
   """
 
 fn frames_for(typed: Str) -> List<Int> {
-  after_typing(typed, takes).rows.filter_map(row => row.destination()).map(frame => Int(frame))
+  after_typing(typed, takes).rows.filter_map(row => row.own_frame()).map(frame => Int(frame))
 }
 
 test "a whole name leads to its marker, and the other matches are still listed" {
@@ -270,7 +270,7 @@ fn frames_if_named(name: Str, typed: Str) -> List<FrameNumber> {
   list[2].name = name
   var picker = Picker.new(list)
   picker.search(typed)
-  picker.rows.filter_map(row => row.destination())
+  picker.rows.filter_map(row => row.own_frame())
 }
 
 // Whichever of the two is listed, and whichever is typed, the same markers are found.
@@ -322,7 +322,7 @@ const pasted_names = """
 // Enter has to lead to the first of the frames.
 fn expect_among_pasted_names(typed: Str, frames: [FrameNumber]) {
   picker = after_typing(typed, pasted_names)
-  expect picker.rows.filter_map(row => row.destination()) == frames
+  expect picker.rows.filter_map(row => row.own_frame()) == frames
   expect picker.destination() == frames[0]
 }
 
@@ -556,7 +556,7 @@ test "below a step come the other markers that its text finds without a playhead
     expect landing == if text == "-1" { FrameNumber.of(Int(from) % 8 - 1) } else { none }
     expect stepping.rows[..here.size] == here.map(marker => Row.marker(Match { marker }))
     expect stepping.rows[max(here.size, 1)..]
-      == naming.rows.filter(row => row.destination() != landing)
+      == naming.rows.filter(row => row.own_frame() != landing)
   }
 }
 
