@@ -5,7 +5,7 @@ import ./markers { Marker, all_inside, in_timeline_order }
 import ./punctuation
 import ./search { Match }
 import ./timecode { FrameNumber, Label }
-import ./timeline { Timeline, whole_day }
+import ./timeline { PreRoll, Timeline, whole_day }
 import ./words
 
 // What the typed text was taken to mean. The label has the hour that was taken, and may be one
@@ -65,6 +65,7 @@ pub type Picker {
   pub readonly markers: List<Marker>,
   pub readonly timeline: Timeline,
   pub readonly playhead: FrameNumber?,
+  pub readonly pre_roll: PreRoll,
   pub readonly typed: Text = "",
   pub readonly reading: Reading,
   pub readonly rows: List<Row>,
@@ -83,27 +84,43 @@ pub fn Picker.new(
   take markers: List<Marker>,
   timeline: Timeline = whole_day,
   playhead: FrameNumber? = none,
+  pre_roll: PreRoll = 0,
 ) -> Picker {
   proved require all_inside(markers, timeline)
 
   claim result.markers == markers and result.timeline == timeline and result.playhead == playhead
-  claim result.typed == "" and result.selected == 0
+  claim result.pre_roll == pre_roll and result.typed == "" and result.selected == 0
 
   (reading, rows) = look_up(markers, timeline, playhead, "")
-  Picker { markers, timeline, playhead, reading, rows }
+  Picker { markers, timeline, playhead, pre_roll, reading, rows }
+}
+
+// The frame that a row leads to.
+pub fn Picker.landing(self, index: Size) -> FrameNumber? {
+  row = try @rows.get(index)
+
+  // A typed timecode or step lands on its very frame, even if a marker is there.
+  is_typed_frame = index == 0 and @reading is not :name
+  if row is :marker(found) and not is_typed_frame {
+    return @timeline.roll_back(found.marker.frame, @pre_roll)
+  }
+
+  row.own_frame()
 }
 
 // The frame that Enter would jump to.
 pub fn Picker.destination(self) -> FrameNumber? {
   claim result == match @rows.get(@selected) {
-    some(:marker(found)) => some(found.marker.frame)
+    some(:marker(found)) if @selected == 0 and @reading is :timecode(_) | :step =>
+      some(found.marker.frame)
+    some(:marker(found)) => some(max(found.marker.frame - @pre_roll, @timeline.start))
     some(:frame(frame)) => some(frame)
     else => none
   }
 
   claim if result is some(frame) { @timeline.start <= frame <= @timeline.end }
 
-  (try @rows.get(@selected)).own_frame()
+  @landing(@selected)
 }
 
 pub fn Picker.select(edit self, row: Size) {
@@ -115,6 +132,7 @@ pub fn Picker.select(edit self, row: Size) {
     and @markers == old @markers
     and @timeline == old @timeline
     and @playhead == old @playhead
+    and @pre_roll == old @pre_roll
 
   @selected = row
 }
@@ -154,13 +172,14 @@ pub fn Picker.search(edit self, typed: Str) {
     listed(@rows) == search.markers_of(search.by_name(@markers, text))
   }
 
-  // If a marker with the very name that was typed is listed, Enter leads to one with that name.
+  // If a marker with the very name that was typed is listed, Enter leads to one with that name,
+  // less the pre-roll.
   claim if @reading is :name and not words.split(text).is_empty() {
     every row in @rows {
       if row is :marker(found) and search.is_whole_name(text, found.marker.name) {
         @rows[0] is :marker(first)
           and search.is_whole_name(text, first.marker.name)
-          and @destination() == some(first.marker.frame)
+          and @destination() == some(max(first.marker.frame - @pre_roll, @timeline.start))
       }
     }
   }
@@ -175,7 +194,7 @@ pub fn Picker.search(edit self, typed: Str) {
   }
 
   claim @typed == typed and @selected == 0 and @markers == old @markers
-  claim @timeline == old @timeline and @playhead == old @playhead
+  claim @timeline == old @timeline and @playhead == old @playhead and @pre_roll == old @pre_roll
 
   @typed = typed
   @selected = 0
@@ -326,7 +345,9 @@ pub proof fn typed_text_counts_as_its_plain_form(a: Picker, b: Picker) {
   require punctuation.plain(a.typed) == punctuation.plain(b.typed)
 
   claim a.rows == b.rows
-  claim if a.selected == b.selected { a.destination() == b.destination() }
+  claim if a.selected == b.selected and a.pre_roll == b.pre_roll {
+    a.destination() == b.destination()
+  }
 }
 
 // The harm to rule out: stepping one way and then the other, and ending up on another frame.

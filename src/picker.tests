@@ -7,10 +7,10 @@ const reel = """
   01:02:07;25 Credits
   """
 
-fn after_typing(typed: Str, list: Str = reel, at: Int? = none) -> Picker {
+fn after_typing(typed: Str, list: Str = reel, at: Int? = none, pre_roll: PreRoll = 0) -> Picker {
   parsed = markers.parse(list)
   playhead = at.map(number => parsed.timeline.frame_at(number) else panic("it's outside"))
-  var picker = Picker.new(parsed.markers, parsed.timeline, playhead)
+  var picker = Picker.new(parsed.markers, parsed.timeline, playhead, pre_roll)
   picker.search(typed)
   picker
 }
@@ -584,5 +584,83 @@ test "a step is never cut short, and the opposite step comes back" (frames: [Fra
     picker = Picker.new([], shorter, from)
     picker.search("{there}{length}")
     expect picker.rows == [:outside]
+  }
+}
+
+// The number that each row would print, from the top down.
+fn numbers_for(typed: Str, list: Str, pre_roll: PreRoll, at: Int? = none) -> List<Int?> {
+  var picker = after_typing(typed, list, at, pre_roll), numbers = List<Int?>()
+  for row in 0..picker.rows.size {
+    picker.select(row)
+    numbers.push(picker.destination().map(frame => frame - picker.timeline.start))
+  }
+
+  numbers
+}
+
+test "a marker lands a pre-roll early, and skipped labels don't count" {
+  (pre_roll, number, label) = each(
+    (0, 4559, "01:01:02;03"),
+    (60, 4499, "01:01:00;03"),
+    (61, 4498, "01:01:00;02"),
+    (62, 4497, "01:00:59;29"),
+    (1800, 2759, "01:00:02;01"),
+  )
+  expect numbers_for("music", broadcast, pre_roll) == [number]
+  expect after_typing("music", broadcast, pre_roll: pre_roll).destination() is some(frame)
+    and "{timecode.label_of(frame)}" == label
+}
+
+test "a pre-roll stops at the timeline's start" {
+  expect numbers_for("", broadcast, 60) == [0, 2638, 4499, 20_620, 24_218, 51_190]
+
+  markers_near_start = "00:00:00;00\n00:00:00;01\n00:00:01;29\n00:00:02;00\n00:00:02;01"
+  later = "start 01:00:00;00\n" + markers_near_start.replace("00:00:0", "01:00:0")
+  expect numbers_for("", each(copy markers_near_start, copy later), 60) == [0, 0, 0, 0, 1]
+  expect numbers_for("", "start 01:00:00;00\nend 01:00:00;00\n01:00:00;00", 1800) == [0]
+}
+
+test "a typed timecode or step lands on its own frame with a pre-roll, even if a marker is there" {
+  (typed, number) = each(
+    ("500", 2848),
+    ("10203", 4559),
+    ("01:01:02;03", 4559),
+    ("120000", 24_278),
+    ("+10", 2708),
+    ("+0", 2698),
+    ("+100000", 20_680),
+  )
+  expect numbers_for(typed, broadcast, 60, at: 2698)[0] == number
+}
+
+test "the markers below a timecode, a step or a refusal have the pre-roll" {
+  expect numbers_for("725", reel, 60) == [235, 111_663]
+  expect numbers_for("10203", reel, 60) == [1861, 1801, 53_886]
+  expect numbers_for("45", reel, 60) == [none, 35_904]
+  expect numbers_for("0010203", broadcast, 60) == [none, 4499]
+  expect numbers_for("+3", broadcast, 60, at: 2698) == [2701, 24_218]
+}
+
+test "with a pre-roll, a step from one marker to another and the opposite step come back" {
+  expect numbers_for("+100000", broadcast, 60, at: 2698) == [20_680]
+  expect numbers_for("-100000", broadcast, 60, at: 20_680) == [2698]
+}
+
+test "a pre-roll changes no row and no light, whatever the names and the text" (
+  drawn: List<List<Piece>>,
+  pre_roll: PreRoll,
+) {
+  var list = List<Marker>()
+  for index, name in drawn.first_items(10) {
+    written = name.first_items(4).map(piece => piece.written).join("")
+    list.push(Marker { frame: index / 2 * 31, name: written })
+  }
+
+  var early = Picker.new(list, playhead: 32, pre_roll: pre_roll)
+  var usual = Picker.new(list, playhead: 32)
+  for text in ["", "a", "B a", "0", "1", "101", "45", "145:1", "-1", "-45"] {
+    early.search(text)
+    usual.search(text)
+    expect early.rows == usual.rows and early.reading == usual.reading
   }
 }

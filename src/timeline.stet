@@ -8,6 +8,9 @@ pub data Timeline { start: FrameNumber, end: FrameNumber } where start <= end
 
 pub const whole_day = Timeline { start: 0, end: last_frame }
 
+// How many real frames before a marker a jump to it lands.
+pub type PreRoll = Int where 0 <= it <= 1800
+
 Timeline is Shown {
   fn text(self) -> Text { "{label_of(@start)} to {label_of(@end)}" }
 }
@@ -29,6 +32,11 @@ pub fn Timeline.frame_at(self, number: Int) -> FrameNumber? {
   claim if result is some(frame) { frame == @start + number }
 
   if 0 <= number <= @number_of(@end) { @start + number } else { none }
+}
+
+// The frame that's a pre-roll before this one, or the start if the timeline begins later than that.
+pub fn Timeline.roll_back(self, frame: FrameNumber, pre_roll: PreRoll) -> FrameNumber {
+  max(frame - pre_roll, @start)
 }
 
 // Whether a typed label may be given these hours, and is then inside the timeline once it's
