@@ -93,3 +93,4 @@
 - Only the first row of a typed timecode or step goes without the pre-roll, however it comes to be
   selected. Every marker below it has the pre-roll, even a second one on that same frame.
 - A pre-roll may be longer than the timeline. One that's wrong is reported before the list is read.
+- A row that's too wide gives up its name first, and then the landing's label.

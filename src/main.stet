@@ -73,7 +73,7 @@ fn pick(take list: MarkerList, playhead: FrameNumber?) -> FrameNumber? {
 
   claim if succeeds and result is not none { Signals.exit_with_signal never called }
 
-  var app = App.new(list, playhead)
+  var app = App.new(list, playhead, pre_roll: 0)
 
   // The screen goes to the terminal even if the frame number is going to a player.
   (ending, received) = terminal.take_over_output(() => {

@@ -3,9 +3,9 @@ import unicode
 import extra/term_ui as ui
 import extra/tui { Run, Style }
 import ./markers { MarkerList, all_inside }
-import ./picker { Picker, Row }
+import ./picker { Picker }
 import ./timecode { FrameNumber, label_of }
-import ./timeline { Timeline }
+import ./timeline { PreRoll }
 
 const plain = Style {}
 const muted = Style { dim: true }
@@ -17,11 +17,11 @@ const error = Style { color: :red, bold: true }
 // `jump` is the frame that the user chose, once they have.
 pub data App { picker: Picker, has_bounds: Bool, has_only_colons: Bool, jump: FrameNumber? = none }
 
-pub fn App.new(take list: MarkerList, playhead: FrameNumber?) -> App {
+pub fn App.new(take list: MarkerList, playhead: FrameNumber?, pre_roll: PreRoll) -> App {
   proved require all_inside(list.markers, list.timeline)
 
   MarkerList { markers, timeline, has_bounds, has_only_colons } = take list
-  App { picker: Picker.new(markers, timeline, playhead), has_bounds, has_only_colons }
+  App { picker: Picker.new(markers, timeline, playhead, pre_roll), has_bounds, has_only_colons }
 }
 
 // This runs again after every key, so change the state only in response to one.
@@ -80,19 +80,24 @@ fn rule_or_warning(has_only_colons: Bool) {
 
 fn row_list(edit state: Picker) {
   selected = ui.list("rows", state.rows.size, state.selected, takes_focus: false, index => {
-    show_row(state.rows[index], state.timeline)
+    show_row(state, index)
   })
 
   state.select(selected)
 }
 
-fn show_row(row: Row, timeline: Timeline) {
-  match row {
-    :marker(found) => destination_row(
-      timeline.number_of(found.marker.frame),
-      lit_runs("{label_of(found.marker.frame)}", found.lit_in_label),
-      lit_runs(found.marker.name, found.lit_in_name),
-    )
+fn show_row(state: Picker, index: Size) {
+  timeline = state.timeline
+  match state.rows[index] {
+    :marker(found) => {
+      landing = state.landing(index) else panic("a marker's row leads somewhere")
+      destination_row(
+        timeline.number_of(landing),
+        lit_runs("{label_of(found.marker.frame)}", found.lit_in_label),
+        lit_runs(found.marker.name, found.lit_in_name),
+        from: if landing != found.marker.frame { landing } else { none },
+      )
+    }
     :frame(frame) => destination_row(
       timeline.number_of(frame),
       [Run { text: "{label_of(frame)}" }],
@@ -103,10 +108,11 @@ fn show_row(row: Row, timeline: Timeline) {
   }
 }
 
-fn destination_row(number: Size, label: List<Run>, name: List<Run>) {
+fn destination_row(number: Size, label: List<Run>, name: List<Run>, from: FrameNumber? = none) {
   ui.row(gap: 2, () => {
     ui.styled_text(label, wraps: false, width: :fixed(11))
     ui.styled_text(name, wraps: false, width: :fill)
+    if from is some(frame) { ui.label("from {label_of(frame)}") }
 
     // The space keeps the number clear of the scrollbar.
     ui.label("{number} ", align: :right, width: :fixed(8))

@@ -20,10 +20,15 @@ const reel = """
 
 type Screen { app: App, session: ui.Session }
 
-fn Screen.new(list: Str = reel, size: (Int, Int) = (60, 11), at: Int? = none) -> Screen {
+fn Screen.new(
+  list: Str = reel,
+  size: (Int, Int) = (60, 11),
+  at: Int? = none,
+  pre_roll: PreRoll = 0,
+) -> Screen {
   parsed = markers.parse(list)
   playhead = at.map(number => parsed.timeline.frame_at(number) else panic("it's outside"))
-  Screen { app: App.new(parsed, playhead), session: ui.Session.new(size) }
+  Screen { app: App.new(parsed, playhead, pre_roll), session: ui.Session.new(size) }
 }
 
 // Sends the keys all at once, as a fast typist would, and returns what's then on the screen.
@@ -322,7 +327,9 @@ const broadcast = """
   END 01:27:30;00
   """
 
-fn broadcast_screen(at: Int? = none) -> Screen { Screen.new(broadcast, (80, 12), at) }
+fn broadcast_screen(at: Int? = none, pre_roll: PreRoll = 0) -> Screen {
+  Screen.new(broadcast, (80, 12), at, pre_roll)
+}
 
 test "the notice of a snap shows the hour that was taken" {
   (typed, status) = each(
@@ -428,7 +435,7 @@ test "a step is refused for its fields or for leaving the timeline, and Enter do
 }
 
 test "in any timeline, the chosen row's number is how far its label is from the start" (
-  timeline: Timeline,
+  timeline: timeline.Timeline,
   drawn: List<FrameNumber>,
   choices: List<u8>,
 ) {
@@ -447,5 +454,113 @@ test "in any timeline, the chosen row's number is how far its label is from the 
       and timeline.start <= frame <= timeline.end
       and row.starts_with("{label_of(frame)}")
       and row.words().last() == "{frame - timeline.start}"
+  }
+}
+
+fn chosen_row(frame: tui.Frame) -> Text { ui.highlighted_text(frame).words().list().join(" ") }
+
+test "a marker's row shows where it lands, unless that's its own frame" {
+  var screen = broadcast_screen(pre_roll: 60)
+  expect screen.press("").text().trim_end() == """
+    ╭ Jump to ─ Timeline 00:58:30;00 to 01:27:30;00 ───────────────────────────────╮
+    │ a name, or digits such as 10203                                              │
+    │ 6 of 6 markers                                                               │
+    │ ──────────────────────────────────────────────────────────────────────────── │
+    │ 00:58:30;00  Bars and tone                                               0   │
+    │ 01:00:00;00  Cold open                           from 00:59:58;00     2638   │
+    │ 01:01:02;03  Music in                            from 01:01:00;03     4499   │
+    │ 01:10:00;00  Act 2                               from 01:09:58;00    20620   │
+    │ 01:12:00;02  +3                                  from 01:11:58;00    24218   │
+    │ 01:27:00;02  End credits                         from 01:26:58;00    51190   │
+    ╰──────────────────────────────────────────────────────────────────────────────╯
+     Enter jump   Up/Down choose   Ctrl-U clear   Esc cancel
+    """
+}
+
+test "a marker's row has its landing, however it's chosen" {
+  (pre_roll, keys, row) = each(
+    (60, copy "music", "01:01:02;03 Music in from 01:01:00;03 4499"),
+    (60, copy "credits", "01:27:00;02 End credits from 01:26:58;00 51190"),
+    (60, copy down, "01:00:00;00 Cold open from 00:59:58;00 2638"),
+    (60, click(2), "01:01:02;03 Music in from 01:01:00;03 4499"),
+    (61, copy "music", "01:01:02;03 Music in from 01:01:00;02 4498"),
+    (62, copy "music", "01:01:02;03 Music in from 01:00:59;29 4497"),
+    (1800, copy "act 2", "01:10:00;00 Act 2 from 01:08:59;28 18880"),
+    (0, copy "music", "01:01:02;03 Music in 4559"),
+  )
+  var screen = broadcast_screen(pre_roll: pre_roll)
+  expect chosen_row(screen.press(keys)) == row
+}
+
+test "a pre-roll that's cut short shows the timeline's start" {
+  var screen = Screen.new("start 01:00:00;00\n01:00:01;00 Slate", (80, 12), pre_roll: 60)
+  expect chosen_row(screen.press("")) == "01:00:01;00 Slate from 01:00:00;00 0"
+}
+
+test "the row of a typed timecode or step, or its refusal, is the same with a pre-roll" {
+  (typed, row) = each(
+    ("500", "01:00:05;00 Go to this frame 2848"),
+    ("10203", "01:01:02;03 Music in 4559"),
+    ("+100000", "01:10:00;00 Act 2 20680"),
+    ("10275", "Refused: frames only go up to 29"),
+    ("273001", "Refused: the timeline runs from 00:58:30;00 to 01:27:30;00"),
+  )
+  var screen = broadcast_screen(at: 2698, pre_roll: 60)
+  expect chosen_row(screen.press(typed)) == row
+}
+
+test "nothing in a landing's label is searched or lit" {
+  var screen = broadcast_screen(pre_roll: 60)
+  expect lit_lines(screen.press("music")) == ["Music"]
+  expect screen.press(ctrl_u + each("from", "265800")).text().contains("0 of 6 markers")
+
+  // The landing has some of these digits too.
+  below = screen.press("{ctrl_u}2702")
+  expect below.text().contains("from 01:26:58;00") and lit_lines(below) == ["2702"]
+}
+
+test "at 80 columns a long name is cut, and both labels and the number are whole" {
+  (label, landing) =
+    each(("00:10:00;00", "from 00:09:59;00    17952"), ("23:59:59;29", "from 23:59:58;29  2589377"))
+  letter = each("a", "港")
+
+  // Twenty markers bring up the scrollbar.
+  list = "{label} {letter.repeat(100)}\n".repeat(each(1, 20))
+  var screen = Screen.new(list, (80, 12), pre_roll: 30)
+  row = ui.highlighted_text(screen.press("")).trim_end()
+  expect row.starts_with("{label}  {letter.repeat(15)}") and row.contains("…")
+  expect row.ends_with("  {landing}")
+}
+
+test "with any pre-roll, Enter jumps to the number and the last label on the chosen row" (
+  start: FrameNumber,
+  drawn: List<u16>,
+  pre_roll: PreRoll,
+  choices: List<u8>,
+) {
+  // Many of these are nearer to the start than the pre-roll is long.
+  frames = drawn.first_items(8).map(far => min(start + Int(far) % 3000, timecode.last_frame))
+  lines = frames.map(frame => "{label_of(frame)} Shot -{frame % 10}\n")
+  list = "start {label_of(start)}\n" + lines.join("")
+  var screen =
+    Screen.new(list, (80, 10), at: frames.first().map(frame => frame - start), pre_roll: pre_roll)
+  second_row = click(1)
+  keys = ["0", "1", "2", "s", down, up, page_down, wheel_down, second_row[..]]
+  typed = choices.first_items(4).map(choice => keys[choice % keys.size]).join("")
+  row = chosen_row(screen.press(each("", "-") + typed))
+  _ = screen.press("\r")
+  if row.is_empty() or row.contains("Refused") {
+    expect screen.app.jump is none
+  } else {
+    labels = row.words().filter(word => word.contains(";"))
+    expect screen.app.jump is some(frame)
+      and start <= frame
+      and labels.last() == "{label_of(frame)}"
+      and row.words().last() == "{frame - start}"
+    expect if row.contains("from") {
+      labels is [own, landing] and landing < own
+    } else {
+      labels.size == 1
+    }
   }
 }
