@@ -1,4 +1,4 @@
-// jumper [--at N] FILE
+// jumper [--at N] [--pre-roll N] FILE
 //
 // Shows the markers in FILE, and prints the number of the frame that the user jumps to.
 import cli
@@ -10,7 +10,7 @@ import extra/term_ui as ui
 import ./markers { MarkerList }
 import ./view { App }
 import ./timecode { FrameNumber }
-import ./timeline { Timeline }
+import ./timeline { PreRoll, Timeline }
 
 // Picks one of a timeline's markers by name or timecode, and prints its frame number.
 //
@@ -24,13 +24,18 @@ import ./timeline { Timeline }
 // With --at, a + or - directly before a timecode steps from the playhead: +10 goes ten frames on,
 // and -100 one second back. Pass the number that one jump printed as the next one's --at.
 //
+// With --pre-roll, picking a marker lands N frames before it, or on the timeline's start if that's
+// nearer. Its row shows "from" and the landing's label. A typed timecode or step still lands on
+// its very frame, even if a marker is there.
+//
 // The top of the screen shows the timeline's ends if FILE gives either, and the playhead with --at.
 data Options {
-  file: cli.File,  // the marker list, with lines such as: 00:01:02;03 Opening titles
-  at: Int?,        // the frame that your player is on, counted as the printed numbers are
+  file: cli.File,         // the marker list, with lines such as: 00:01:02;03 Opening titles
+  at: Int?,               // the frame that your player is on, counted as the printed numbers are
+  pre_roll: PreRoll = 0,  // how many frames before a marker to land
 }
 
-Options is cli.Cli { file as "FILE", at as "--at N" }
+Options is cli.Cli { file as "FILE", at as "--at N", pre_roll as "--pre-roll N" }
 
 // How long the program has to finish after a signal such as SIGTERM.
 const time_to_stop = 5s
@@ -62,7 +67,7 @@ fn playhead_at(number: Int?, timeline: Timeline) -> FrameNumber? {
 }
 
 // Returns the frame that was chosen, or none if the user canceled.
-fn pick(take list: MarkerList, playhead: FrameNumber?) -> FrameNumber? {
+fn pick(take list: MarkerList, playhead: FrameNumber?, pre_roll: PreRoll) -> FrameNumber? {
   proved require markers.in_timeline_order(list.markers)
   proved require markers.all_inside(list.markers, list.timeline)
 
@@ -73,7 +78,7 @@ fn pick(take list: MarkerList, playhead: FrameNumber?) -> FrameNumber? {
 
   claim if succeeds and result is not none { Signals.exit_with_signal never called }
 
-  var app = App.new(list, playhead, pre_roll: 0)
+  var app = App.new(list, playhead, pre_roll)
 
   // The screen goes to the terminal even if the frame number is going to a player.
   (ending, received) = terminal.take_over_output(() => {
@@ -99,20 +104,20 @@ fn main() -> u8 {
   // It prints the frame that was chosen, counted from the timeline's start, once, or else nothing,
   // and the exit code says which.
   claim before Console.print(line) {
-    any pick(list, _) returned some(frame) {
+    any pick(list, _, _) returned some(frame) {
       list.timeline.start <= frame <= list.timeline.end and line == "{frame - list.timeline.start}"
     }
   }
 
   claim Console.print.calls.size == if result == 0 and pick called { 1 } else { 0 }
-  claim if any pick(_, _) returned jump { jump is not none } { result == 0 }
+  claim if any pick(_, _, _) returned jump { jump is not none } { result == 0 }
   claim never uses Stdout except [Console.print, pick, cli.read, cli.report]
 
   options = cli.read<Options>("jumper") catch e { return cli.report(e) }
   list = load(options.file.path()) catch failure { return failure.report() }
   timeline = list.timeline
   playhead = playhead_at(options.at, timeline) catch e { return cli.report(e) }
-  jump = pick(list, playhead) catch failure { return failure.report() }
+  jump = pick(list, playhead, options.pre_roll) catch failure { return failure.report() }
 
   frame = jump else return canceled
   Console.print("{timeline.number_of(frame)}")

@@ -215,3 +215,50 @@ test "with a playhead, a marker named like a step is reached by Down, or by its 
   Env.arguments = ["--at", "2698", "reel.txt"]
   expect_to_print(24_278, broadcast, each("+3{down}", "+"))
 }
+
+test "with a pre-roll, the number that's printed is the landing's" {
+  click_on_third_row = "\x1b[<0;10;7M\x1b[<0;10;7m"
+  (pre_roll, keys, number) = each(
+    (60, "music", 4499),
+    (60, "credits", 51_190),
+    (60, down, 2638),
+    (60, click_on_third_row, 4499),
+    (60, "bars", 0),
+    (61, "music", 4498),
+    (62, "music", 4497),
+    (1800, "act 2", 18_880),
+    (0, "music", 4559),
+  )
+  Env.arguments = ["--pre-roll", "{pre_roll}", "reel.txt"]
+  expect_to_print(number, broadcast, keys)
+}
+
+test "a pre-roll goes before or after --at, and moves no playhead, timecode or step" {
+  Env.arguments = each(
+    ["--at", "2698", "--pre-roll", "60", "reel.txt"],
+    ["--pre-roll", "60", "--at", "2698", "reel.txt"],
+  )
+  (keys, number) = each(("act 2", 20_620), ("500", 2848), ("10203", 4559), ("+100000", 20_680))
+  expect_to_print(number, broadcast, keys)
+  expect Stdout.out.contains("Playhead 01:00:00;00")
+}
+
+test "a pre-roll needs no start in the list" {
+  Env.arguments = ["reel.txt", "--pre-roll=30"]
+  expect_to_print(17_952, "00:10:00;00 {"a".repeat(100)}", "")
+}
+
+test "a pre-roll that isn't a whole number from 0 to 1800 is refused, and no screen is shown" {
+  run_as_written()
+  (pre_roll, reason) = each(
+    ("1801", "must be 0 to 1800"),
+    ("-1", "must be 0 to 1800"),
+    ("99999999999999999999", "is out of range"),
+    ("2s", "has to be an integer"),
+    ("1.5", "has to be an integer"),
+    ("", "has to be an integer"),
+  )
+  Env.arguments = ["--pre-roll", pre_roll, each("reel.txt", "missing.txt")]
+  expect main() == 2 and Stdout.out.is_empty()
+  expect Log.lines == ["jumper: --pre-roll {reason} (see --help)"]
+}
