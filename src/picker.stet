@@ -97,10 +97,26 @@ pub fn Picker.new(
 
 // The frame that a row leads to.
 pub fn Picker.landing(self, index: Size) -> FrameNumber? {
+  claim result == match @rows.get(index) {
+    some(:marker(found)) if index == 0 and @reading is :timecode(_) | :step =>
+      some(found.marker.frame)
+    some(:marker(found)) => some(max(found.marker.frame - @pre_roll, @timeline.start))
+    some(:frame(frame)) => some(frame)
+    else => none
+  }
+
+  // The harm to rule out: a jump that leaves the timeline, misses its marker by landing after it,
+  // or is moved when no pre-roll was asked for.
+  claim if result is some(frame) {
+    @rows[index].own_frame() is some(own) and @timeline.start <= frame <= own <= @timeline.end
+  }
+
+  claim if @pre_roll == 0 and index < @rows.size { result == @rows[index].own_frame() }
+
   row = try @rows.get(index)
 
   // A typed timecode or step lands on its very frame, even if a marker is there.
-  is_typed_frame = index == 0 and @reading is not :name
+  is_typed_frame = index == 0 and @reading is :timecode(_) | :step
   if row is :marker(found) and not is_typed_frame {
     return @timeline.roll_back(found.marker.frame, @pre_roll)
   }
@@ -110,14 +126,7 @@ pub fn Picker.landing(self, index: Size) -> FrameNumber? {
 
 // The frame that Enter would jump to.
 pub fn Picker.destination(self) -> FrameNumber? {
-  claim result == match @rows.get(@selected) {
-    some(:marker(found)) if @selected == 0 and @reading is :timecode(_) | :step =>
-      some(found.marker.frame)
-    some(:marker(found)) => some(max(found.marker.frame - @pre_roll, @timeline.start))
-    some(:frame(frame)) => some(frame)
-    else => none
-  }
-
+  claim result == @landing(@selected)
   claim if result is some(frame) { @timeline.start <= frame <= @timeline.end }
 
   @landing(@selected)
@@ -162,7 +171,8 @@ pub fn Picker.search(edit self, typed: Str) {
     if @timeline == whole_day and loose.spells(text, label) { @reading == :timecode(label) }
   }
 
-  // A step's rows are those that `step_rows` makes claims about.
+  // A step's rows are those that `step_rows` makes claims about, and no pre-roll moves its jump.
+  claim if @reading is :step { @destination() == @rows[0].own_frame() }
   claim if @reading is :step {
     @playhead is some(from) and @rows == step_rows(@markers, @timeline, from, text)
   }
@@ -348,6 +358,14 @@ pub proof fn typed_text_counts_as_its_plain_form(a: Picker, b: Picker) {
   claim if a.selected == b.selected and a.pre_roll == b.pre_roll {
     a.destination() == b.destination()
   }
+}
+
+// The harm to rule out: a pre-roll that hides a marker, moves its row or changes what's lit.
+pub proof fn a_pre_roll_changes_no_row(a: Picker, b: Picker) {
+  require a.markers == b.markers and a.timeline == b.timeline and a.playhead == b.playhead
+  require a.typed == b.typed
+
+  claim a.rows == b.rows and a.reading == b.reading
 }
 
 // The harm to rule out: stepping one way and then the other, and ending up on another frame.

@@ -36,6 +36,10 @@ pub fn Timeline.frame_at(self, number: Int) -> FrameNumber? {
 
 // The frame that's a pre-roll before this one, or the start if the timeline begins later than that.
 pub fn Timeline.roll_back(self, frame: FrameNumber, pre_roll: PreRoll) -> FrameNumber {
+  require @has(frame)
+
+  claim result == if frame - @start >= pre_roll { frame - pre_roll } else { @start }
+
   max(frame - pre_roll, @start)
 }
 
