@@ -72,8 +72,18 @@ for wrong in ["52149", "-1", "1:00"]:
     refused = subprocess.run([PROGRAM, BROADCAST, "--at", wrong], capture_output=True, text=True)
     assert refused.returncode == 2 and refused.stdout == "" and "--at" in refused.stderr, refused
 
+# A pre-roll moves the jump to a marker, and not to a typed frame.
+early = [PROGRAM, "--pre-roll", "60", BROADCAST]
+for typed, landing in [("music", "4499"), ("bars", "0"), ("10203", "4559")]:
+    check(early, typed + "\r", (0, landing))
+
+for wrong in ["1801", "-1", "2s"]:
+    command = [PROGRAM, BROADCAST, "--pre-roll", wrong]
+    refused = subprocess.run(command, capture_output=True, text=True)
+    assert (refused.returncode, refused.stdout) == (2, "") and "--pre-roll" in refused.stderr
+
 usage = subprocess.run([PROGRAM, "--help"], capture_output=True, text=True, check=True).stdout
-for topic in ["start 00:58:30;00", "midnight", "earliest hour", "--at N", "+10"]:
+for topic in ["start 00:58:30;00", "midnight", "earliest hour", "--at N", "+10", "--pre-roll N"]:
     assert topic in usage, f"--help doesn't mention {topic}"
 
 # A terminal sends a curly quote as three bytes, and either kind finds the other.
@@ -100,6 +110,8 @@ with tempfile.NamedTemporaryFile("w") as day:
     quiet = ["sh", "-c", 'exec "$0" "$1" 2>/dev/null', PROGRAM, day.name]
     check(quiet, "shot 86399\r", (0, "2589407"))
     check(quiet, "23590000\r", (0, "2587610"))
+    longest = ["sh", "-c", 'exec "$0" --pre-roll 1800 "$1" 2>/dev/null', PROGRAM, day.name]
+    check(longest, "shot 86399\r", (0, "2587607"))
 
     # Its start comes last, after every marker that has to be inside it.
     day.write("start 00:00:00;29\n")
