@@ -664,3 +664,33 @@ test "a pre-roll changes no row and no light, whatever the names and the text" (
     expect early.rows == usual.rows and early.reading == usual.reading
   }
 }
+
+// Puts the names ten seconds apart, at 300, 600 and so on.
+fn list_of(names: [Str]) -> Text {
+  var list = ""
+  for index, name in names { list.add("{timecode.label_of(300 * (index + 1))} {name}\n") }
+  list
+}
+
+fn jump_among(names: [Str], typed: Str) -> FrameNumber? {
+  after_typing(typed, list_of(names)).destination()
+}
+
+test "a take's number is found after a zero, which isn't lit" {
+  names = ["Take 01", "Take 10", "Take 11"]
+  picker = after_typing("take 1", list_of(names))
+  expect picker.rows.size == 3 and picker.destination() == 300
+  expect picker.rows[0] is :marker(found) and found.lit_in_name == [0, 1, 2, 3, 6]
+  expect jump_among(names, "take 10") == 600
+}
+
+test "a name with a zero before its number is still another name" {
+  list = list_of(["Take 01", "Take 10", "Take 11", "Take 1"])
+  expect numbers_for("take 1", list, 0)[..2] == [1200, 300]
+  expect numbers_for("take 01", list, 0) == [300]
+}
+
+test "a take's number is found after a #, or after several zeros" {
+  expect jump_among(["Take #11", "Take #1 alt"], "take 1") == 600
+  expect jump_among(["Scene 010", "Scene 001B"], "sc 1") == 600
+}
