@@ -144,6 +144,10 @@ table Spelling | written: Str | plain: Str {
   one          | "1"          | "1"
   eleven       | "11"         | "11"
   one_a        | "1A"         | "1a"
+  zero_one     | "01"         | "01"
+  zero_ten     | "010"        | "010"
+  hash_one     | "#1"         | "#1"
+  hash_one_a   | "#001Á"      | "#001a"
   a_one        | "a1"         | "a1"
   a_twelve     | "Á12"        | "a12"
   a            | "A"          | "a"
@@ -154,16 +158,25 @@ table Spelling | written: Str | plain: Str {
 
 fn write_out(words: [Spelling], gap: Str) -> Text { words.map(word => word.written).join(gap) }
 
-fn begins(typed: Spelling, word: Spelling) -> Bool {
-  rest = word.plain.strip_prefix(typed.plain) else return false
-  not (typed.plain.bytes.last() is some('0'..='9') and rest.get(0) is some('0'..='9'))
+// If the typed word begins this one, returns how many characters are passed over.
+fn begins_after(typed: Spelling, word: Spelling) -> Size? {
+  for padding in ["", "#", "0", "00", "#0", "#00"] {
+    if not padding.is_empty() and not typed.plain[0].is_digit() { continue }
+    rest = word.plain.strip_prefix(padding + typed.plain) else continue
+    if not (typed.plain.bytes.last() is some('0'..='9') and rest.get(0) is some('0'..='9')) {
+      return padding.size
+    }
+  }
+
+  none
 }
 
 // Tries every way to give each typed word a later word of the name, and returns the earliest.
 fn places(typed: [Spelling], name: [Spelling], from: Size = 0) -> List<Size>? {
   first = typed.first() else return []
   for place in from..name.size {
-    if begins(first, name[place]) and places(typed[1..], name, place + 1) is some(rest) {
+    if begins_after(first, name[place]) is not none
+        and places(typed[1..], name, place + 1) is some(rest) {
       return [place] + rest
     }
   }
@@ -183,7 +196,10 @@ fn model(typed: [Spelling], name: [Spelling], gap: Str) -> (Group, List<Size>) {
     start = name[..place].sum(word => word.written.size + gap.size)
     letters = unicode.char_indices(name[place].written)
       .filter(((_, char)) => char is not '\u{300}'..='\u{36f}')
-    for (offset, _) in letters.first_items(typed[index].plain.size) { lit.push(start + offset) }
+    passed = begins_after(typed[index], name[place]) else panic("it was chosen for beginning it")
+    for (offset, _) in letters[passed..].first_items(typed[index].plain.size) {
+      lit.push(start + offset)
+    }
   }
 
   // No two spellings differ only in case.
