@@ -64,8 +64,11 @@
      other marks go first, so "Resume" and "Résumé" each lead to their own marker.
   2. Each typed word begins a word of the name, a later one each time. A typed word that ends in a
      digit, of any script, doesn't count where another follows, so `1` begins "1A" but not "11".
+     One that starts with a digit may also come after one leading `#`, leading zeros of any script,
+     or the `#` and then the zeros. So `1` begins "01", "#1" and "#001B", but not "010" or "#11".
   3. Every other match.
-- In the first two groups, the beginnings that matched are lit, in the earliest words that serve.
+- In the first two groups, the beginnings that matched are lit, in the earliest words that serve. A
+  `#` or a zero that's passed over isn't lit.
 - Within a group, better matches go first, and names that match equally well go shortest first.
   Other ties, and the list with nothing typed, are in timeline order, and markers on one frame keep
   the file's order.

@@ -73,7 +73,7 @@ pub fn match_beginnings(typed: [Word], name: [Word]) -> List<Size>? {
   for index, beginning in typed {
     invariant if same_words(typed, name) { next == index }
 
-    found = next + try name[next..].find_where(word => word.begins_with(beginning))
+    found = next + try name[next..].find_where(word => word.find(beginning) is not none)
     offsets.extend(name[found].offsets_of(beginning))
     next = found + 1
   }
@@ -81,21 +81,38 @@ pub fn match_beginnings(typed: [Word], name: [Word]) -> List<Size>? {
   offsets
 }
 
-// A number isn't cut short, so 1 begins "1A" but not "11".
-fn Word.begins_with(self, typed: Word) -> Bool {
-  rest = @folded.strip_prefix(typed.folded) else return false
-  not (is_digit(typed.folded.chars.last()) and is_digit(rest.chars.first()))
+// If the typed word begins this one, returns where it is in the folded word. One that starts with
+// a digit may come after a # and then zeros, so 1 begins "01" and "#1".
+fn Word.find(self, typed: Word) -> Size? {
+  if begins_with(@folded, typed.folded) { return 0 }
+  if not is_digit(typed.folded.chars.first()) { return none }
+
+  var rest = @folded.trim_prefix("#")
+  while not begins_with(rest, typed.folded) {
+    first = try rest.chars.first()
+    if unicode.digit_value(first) != 0 { return none }
+    rest = rest[first.utf8_size()..]
+  }
+
+  @folded.size - rest.size
+}
+
+// A number isn't cut short, so 1 begins "1a" but not "11".
+fn begins_with(text: Str, typed: Str) -> Bool {
+  rest = text.strip_prefix(typed) else return false
+  not (is_digit(typed.chars.last()) and is_digit(rest.chars.first()))
 }
 
 fn is_digit(char: Char?) -> Bool { char is some(found) and unicode.is_digit(found) }
 
 // Folding changes a character's size, and leaves nothing of an accent.
 fn Word.offsets_of(self, beginning: Word) -> List<Size> {
+  passed_over = @find(beginning) else panic("it doesn't begin this word")
   var offsets = List<Size>(), covered = 0
   for (offset, char) in unicode.char_indices(@written) {
-    if covered >= beginning.folded.size { break }
+    if covered >= passed_over + beginning.folded.size { break }
     size = fold(@written[offset..offset + char.utf8_size()]).size
-    if size > 0 { offsets.push(@start + offset) }
+    if size > 0 and covered >= passed_over { offsets.push(@start + offset) }
     covered += size
   }
 
