@@ -694,3 +694,15 @@ test "a take's number is found after a #, or after several zeros" {
   expect jump_among(["Take #11", "Take #1 alt"], "take 1") == 600
   expect jump_among(["Scene 010", "Scene 001B"], "sc 1") == 600
 }
+
+test "a slash doesn't make a name a worse match" {
+  expect jump_among(["Music in (L/R)", "Musical interlude"], "music in") == 300
+  expect jump_among(["INT/EXT car", "Interior kitchen night"], "int") == 300
+}
+
+test "a slash and a plus don't find each other" {
+  list = list_of(["Music in (L/R)", "Musical interlude"])
+  expect after_typing("l/r", list).rows is [:marker(found)] and found.lit_in_name == [10, 11, 12]
+  expect rows_for("l+r", list).is_empty()
+  expect rows_for("l/r", list_of(["Music in (L+R)"])).is_empty()
+}
