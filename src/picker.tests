@@ -706,3 +706,40 @@ test "a slash and a plus don't find each other" {
   expect rows_for("l+r", list).is_empty()
   expect rows_for("l/r", list_of(["Music in (L+R)"])).is_empty()
 }
+
+// Each name is a few of the parts. Few parts make matches and ties common.
+fn names_from(drawn: [List<u8>], parts: [Str]) -> List<Text> {
+  drawn.first_items(10).map(name => {
+    name.first_items(6).map(choice => copy parts[choice % parts.size]).join("")
+  })
+}
+
+// Which of the names are listed, from the top down, and where Enter leads.
+fn outcome(names: [Text], typed: Str) -> (List<FrameNumber?>, FrameNumber?) {
+  var list = List<Marker>()
+  for index, name in names { list.push(Marker { frame: index, name }) }
+
+  var picker = Picker.new(list, playhead: 100)
+  picker.search(typed)
+  (picker.rows.map(row => row.own_frame()), picker.destination())
+}
+
+test "with neither sign typed, a name ranks as it would with a plus for each slash" (
+  drawn: List<List<u8>>,
+) {
+  names = names_from(drawn, ["a", "B", "é", "1", "45", "-", " ", "/", "/", "+"])
+
+  // These are names, a timecode, two that are refused, and a step.
+  for typed in ["", "a", "ab", "b a", "e1", "1", "45", "145:", "-1"] {
+    expect outcome(names, typed) == outcome(names.map(name => name.replace("/", "+")), typed)
+  }
+}
+
+test "a typed slash or plus finds just the names that have it" (drawn: List<List<u8>>) {
+  names = names_from(drawn, ["a", " ", "/", "+"])
+  signs = each("/", "+", "/ +")
+  (listed, _) = outcome(names, signs)
+  for index, name in names {
+    expect listed.has(FrameNumber(index)) == signs.words().all(sign => name.contains(sign))
+  }
+}
