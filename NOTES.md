@@ -72,6 +72,8 @@
 - Within a group, better matches go first, and names that match equally well go shortest first.
   Other ties, and the list with nothing typed, are in timeline order, and markers on one frame keep
   the file's order.
+- If neither `/` nor `+` is typed, a name ranks as it would with a plus for each slash, below a
+  timecode too. A typed one doesn't find the other, and a slash may then change a name's place.
 - The rows below a timecode aren't grouped, even if it's refused. Better matches go first, and those
   that match equally well go in timeline order, however long their names are.
 - Changing the text selects the first row again. Enter does nothing on a refusal or an empty list.

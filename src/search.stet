@@ -142,7 +142,7 @@ fn by_letters(markers: [Marker], typed: Str) -> List<Match> {
 
   // A capital would make the query match case, and Caps Lock shouldn't hide a marker.
   query = fuzzy.query(unicode.lower_simple(plainly_spaced))
-  names = markers.map(marker => punctuation.plain(marker.name))
+  names = markers.map(marker => searched_form(marker.name, typed))
   query.best_match_indexes(names, names.size).map(index => {
     marker = markers[index]
     lit_in_name = punctuation.offsets_in(marker.name, query.match_offsets(names[index]))
@@ -150,9 +150,17 @@ fn by_letters(markers: [Marker], typed: Str) -> List<Match> {
   })
 }
 
+// The name as the matcher is given it. The matcher is made for paths, and marks down what comes
+// before a slash, so that becomes a plus, unless a typed sign has to tell the two apart.
+fn searched_form(name: Str, typed: Str) -> Text {
+  plain = punctuation.plain(name)
+  if not plain.has('/') or typed.has('/') or typed.has('+') { return plain }
+  plain.replace("/", "+")
+}
+
 // The better of a marker's two scores for a timecode, if it has either. This is for claims.
 pub fn timecode_score(marker: Marker, typed: Str, digits: Str) -> Int? {
-  in_name = fuzzy.query(typed).score(punctuation.plain(marker.name))
+  in_name = fuzzy.query(typed).score(searched_form(marker.name, typed))
   in_label = fuzzy.query(digits).score(label_digits(marker.frame)) else return in_name
   max(in_label, in_name else in_label)
 }
@@ -199,7 +207,7 @@ pub fn by_timecode(markers: [Marker], typed: Str, digits: Str) -> List<Match> {
     }
 
     shown = label_digits(marker.frame)
-    name = punctuation.plain(marker.name)
+    name = searched_form(marker.name, typed)
     scores = [label_query.score(shown), name_query.score(name)]
     best = scores.filter_map(score => score).max() else continue
     lit_in_label = label_query.match_offsets(shown).map(position => digit_offsets[position])
