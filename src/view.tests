@@ -3,6 +3,8 @@ import ./markers
 
 const up = "\x1b[A"
 const down = "\x1b[B"
+const left = "\x1b[D"
+const home = "\x1b[H"
 const page_up = "\x1b[5~"
 const page_down = "\x1b[6~"
 const wheel_up = "\x1b[<64;10;6M"
@@ -10,6 +12,8 @@ const wheel_down = "\x1b[<65;10;6M"
 const escape = "\x1b"
 const backspace = "\x7f"
 const ctrl_u = "\x15"
+
+const documentary: [u8] = embed "../examples/documentary.txt"
 
 const reel = """
   00:00:10;00 Print master
@@ -108,6 +112,19 @@ test "Enter jumps to the selected marker" {
 test "the rows follow the text as it's erased" {
   expect jump_after("takex{backspace}\r") == 35_964
   expect jump_after("take{ctrl_u}\r") == 300
+}
+
+test "Ctrl-U clears the text after the cursor too" {
+  var screen = Screen.new(documentary.utf8_lossy())
+  _ = screen.press("10203{left}{left}{ctrl_u}500\r")
+  expect screen.app.jump == 150
+}
+
+test "Ctrl-U at the start of the text brings back every marker, and selects the first" {
+  var screen = Screen.new(documentary.utf8_lossy())
+  frame = screen.press("music{home}{ctrl_u}")
+  expect screen.app.picker.typed == "" and frame.text().contains("18 of 18 markers")
+  expect chosen_row(frame) == "00:00:00;00 Bars and tone 0"
 }
 
 test "a timecode with no marker has a row, and Enter jumps to it" {
