@@ -4,6 +4,8 @@ import ./markers
 const up = "\x1b[A"
 const down = "\x1b[B"
 const left = "\x1b[D"
+const right = "\x1b[C"
+const word_left = "\x1bb"
 const home = "\x1b[H"
 const page_up = "\x1b[5~"
 const page_down = "\x1b[6~"
@@ -12,6 +14,8 @@ const wheel_down = "\x1b[<65;10;6M"
 const escape = "\x1b"
 const backspace = "\x7f"
 const ctrl_u = "\x15"
+const yank = "\x19"
+const undo = "\x1f"
 
 const documentary: [u8] = embed "../examples/documentary.txt"
 
@@ -125,6 +129,24 @@ test "Ctrl-U at the start of the text brings back every marker, and selects the 
   frame = screen.press("music{home}{ctrl_u}")
   expect screen.app.picker.typed == "" and frame.text().contains("18 of 18 markers")
   expect chosen_row(frame) == "00:00:00;00 Bars and tone 0"
+}
+
+test "after any editing, what's typed after Ctrl-U does what it would in a new picker" (
+  choices: List<u8>,
+) {
+  paste = "\x1b[200~a 2\x1b[201~"
+  keys = ["1", "ë", " ", "\t", paste, left, right, home, word_left, backspace, ctrl_u, yank, undo]
+  edits =
+    choices.first_items(20).map(choice => keys[choice % keys.size]).join("") + each("", left, home)
+  typed = each("", "500")
+  var edited = Screen.new(), fresh = Screen.new()
+  expect edited.press("{edits}{ctrl_u}{typed}").runs() == fresh.press(typed).runs()
+  _ = edited.press("\r")
+  expect edited.app.jump == jump_after("{typed}\r")
+}
+
+test "text that's cleared from its end can be brought back" {
+  expect jump_after("take{ctrl_u}{each(undo, yank)}\r") == 35_964
 }
 
 test "a timecode with no marker has a row, and Enter jumps to it" {
