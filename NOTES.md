@@ -77,6 +77,7 @@
 - The rows below a timecode aren't grouped, even if it's refused. Better matches go first, and those
   that match equally well go in timeline order, however long their names are.
 - Changing the text selects the first row again. Enter does nothing on a refusal or an empty list.
+- Ctrl-Y or Ctrl-_ brings back what Ctrl-U cleared, if the cursor was at the end of the text.
 - In the list, a timecode has four fields of two digits, with any of the three separators, and is
   always read as drop-frame. A name may be empty or repeated, and the list may be empty.
 - The warning about colons shows if the list has a marker, and every marker's timecode is written

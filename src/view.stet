@@ -14,8 +14,13 @@ const notice = Style { color: :cyan }
 const warning = Style { color: :magenta }
 const error = Style { color: :red, bold: true }
 
-// `jump` is the frame that the user chose, once they have.
-pub data App { picker: Picker, has_bounds: Bool, has_only_colons: Bool, jump: FrameNumber? = none }
+pub data App {
+  picker: Picker,
+  has_bounds: Bool,
+  has_only_colons: Bool,
+  is_clearing: Bool = false,  // Ctrl-U is on its way to the search field.
+  jump: FrameNumber? = none,  // The frame that the user chose, once they have.
+}
 
 pub fn App.new(take list: MarkerList, playhead: FrameNumber?, pre_roll: PreRoll) -> App {
   proved require all_inside(list.markers, list.timeline)
@@ -30,7 +35,7 @@ pub fn show(edit app: App) {
   claim app.jump == old app.jump or (app.jump is not none and app.jump == app.picker.destination())
 
   ui.panel(title(app), height: :fill, padding: (1, 0), () => {
-    is_entered = search_field(edit app.picker)
+    is_entered = search_field(edit app.picker, edit app.is_clearing)
     status_line(app.picker)
     rule_or_warning(app.has_only_colons)
     row_list(edit app.picker)
@@ -53,9 +58,18 @@ fn title(app: App) -> Text {
 }
 
 // Returns true when Enter is pressed.
-fn search_field(edit state: Picker) -> Bool {
+fn search_field(edit state: Picker, edit is_clearing: Bool) -> Bool {
   var typed = copy state.typed
   is_entered = ui.text_input("search", edit typed, placeholder: "a name, or digits such as 10203")
+
+  // The field's Ctrl-U clears only as far as the cursor. It still gets the key, a pass after the
+  // handler below, so that its undo and yank work. Then whatever it has left is cleared.
+  if replace(edit is_clearing, false) { typed.clear() }
+  ui.intercept_keys(event => {
+    is_clearing = event is :key(:char('u'), :ctrl)
+    false
+  })
+
   if typed != state.typed { state.search(typed) }
   is_entered
 }

@@ -54,6 +54,7 @@ def check(command, keys, expected):
 check([PROGRAM, EXAMPLE], "credits\r", (0, "48552"))
 check([PROGRAM, EXAMPLE], "10203\r", (0, "1861"))
 check([PROGRAM, EXAMPLE], "20000\r", (0, "3598"))
+check([PROGRAM, EXAMPLE], "10203\x1b[D\x1b[D\x15500\r", (0, "150"))
 check([PROGRAM, EXAMPLE], "10275\r\x03", (130, ""))
 
 # Only the frame number goes down a pipe, and the screen stays on the terminal.
