@@ -743,3 +743,8 @@ test "a typed slash or plus finds just the names that have it" (drawn: List<List
     expect listed.has(FrameNumber(index)) == signs.words().all(sign => name.contains(sign))
   }
 }
+
+test "a capital inside a word doesn't choose between two names" {
+  expect jump_among(["Voiceover", "VoiceOver"], each("Voiceover", "VoiceOver")) == 300
+  expect jump_among(["Youtube cut", "YouTube cut"], "tube") == 300
+}
