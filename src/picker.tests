@@ -748,3 +748,42 @@ test "a capital inside a word doesn't choose between two names" {
   expect jump_among(["Voiceover", "VoiceOver"], each("Voiceover", "VoiceOver")) == 300
   expect jump_among(["Youtube cut", "YouTube cut"], "tube") == 300
 }
+
+// Each of the bits says whether a character becomes a capital.
+fn recased(name: Str, bits: u8) -> Text {
+  var changed = ""
+  for index, char in name.char_list() {
+    is_capital = (bits >> (index % 8)) & 1 == 1
+    changed.push_char(if is_capital { unicode.upper_char(char) } else { unicode.lower_char(char) })
+  }
+
+  changed
+}
+
+test "changing the case of the names' letters changes no row's place and no jump" (
+  drawn: List<List<u8>>,
+  bits: [u8; 10],
+) {
+  // In UTF-8, Ⱥ is shorter than ⱥ, and ẞ is longer than ß.
+  names = names_from(drawn, ["a", "b", "ab", "É", "и", "Ⱥ", "ß", "1", "45", "-", " ", "/"])
+  var changed = List<Text>()
+  for index, name in names { changed.push(recased(name, bits[index])) }
+
+  for typed in names + ["", "a", "B", "ab", "b a", "be", "иⱥ", "b/", "1", "45", "145:", "-1"] {
+    expect outcome(changed, typed) == outcome(names, typed)
+  }
+}
+
+test "two names that differ in the case of any one letter go in timeline order" {
+  for pair in unicode.case_pairs().chunks(2) {
+    [one, other] = pair.filter_map(code => Char.of(u32(code))) else panic("they're characters")
+
+    // This one is an accent, though its capital is a letter.
+    if one == '\u{345}' or other == '\u{345}' { continue }
+
+    names = ["a{one}b1", "a{other}b1"]
+    for typed in ["a", "{one}", "b", "1", "a{one}", "a{other}b1"] {
+      expect outcome(names, typed).0.last_items(2) == [0, 1]
+    }
+  }
+}
