@@ -787,3 +787,10 @@ test "two names that differ in the case of any one letter go in timeline order" 
     }
   }
 }
+
+test "a name's length is counted in characters, however they're encoded" {
+  expect jump_among(["Interview Иван", "Interview Robert"], "interview") == 300
+  zoe = each("Interview Zoë", "Interview Zoe\u{308}")
+  expect jump_among([zoe, "Interview Tom"], "interview") == 300
+  expect jump_among(["Interview Tom", zoe], "interview") == 300
+}

@@ -93,6 +93,13 @@ test "a whole name is the first row with every word lit, and Enter jumps to it" 
   expect screen.app.jump == 1500
 }
 
+test "in the documentary, the interview with Zoë is as short as Tom's, and comes first" {
+  var screen = Screen.new(documentary.utf8_lossy())
+  expect chosen_row(screen.press("int")) == "00:02:18;20 Interview: Zoë Marsh 4156"
+  _ = screen.press("\r")
+  expect screen.app.jump == 4156
+}
+
 test "a curly quote is shown as the list has it, and is lit for a straight one" {
   var screen = Screen.new("""
     00:00:10;00 Tom's take two
