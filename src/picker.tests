@@ -794,3 +794,21 @@ test "a name's length is counted in characters, however they're encoded" {
   expect jump_among([zoe, "Interview Tom"], "interview") == 300
   expect jump_among(["Interview Tom", zoe], "interview") == 300
 }
+
+test "names that match equally well go by how many characters are seen, and then by frame" (
+  drawn: List<List<u8>>,
+) {
+  // Each of these is seen as one character, and none of them is typed.
+  characters = "x ë e\u{308} И 港 \u{1112}\u{1161} कु 🇫🇷 👩\u{200d}🎤 — x\u{200e} \u{ad}x"
+  names = names_from(drawn, characters.words().list()).map(ending => "Cut {ending}.")
+  expected = List
+    .filled_by(names.size, index => FrameNumber(index))
+    .sorted_by(index => min(drawn[index].size, 6))
+
+  // These have the names in the group of words that are begun, and in the last group.
+  expect outcome(names, each("cut", "ut")).0 == expected.map(frame => some(frame))
+}
+
+test "an accent that's typed alone is as good as nothing, so the list stays in timeline order" {
+  expect rows_for("\u{301}", list_of(["Titles", "End"])) == ["Titles", "End"]
+}

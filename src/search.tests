@@ -220,9 +220,16 @@ test "the fuzzy matches are listed once each, in groups, and keep their order in
   for index, name in names { list.push(Marker { frame: index, name }) }
 
   query = fuzzy.query(unicode.lower_simple(write_out(typed, " ")))
+  var ranks = List<(Int, Int, Size)>()
+  for index, name in names {
+    score = query.score(unicode.lower(name)) else continue
+    characters = spelled[index].map(word => word.plain).join(gap).size
+    ranks.push((-score, characters, index))
+  }
+
   var expected = List<Match>()
   for wanted in [Group.spelled, :whole, :begun, :rest] {
-    for index in query.best_match_indexes(names, names.size) {
+    for (_, _, index) in ranks.sorted() {
       (group, lit_in_name) = model(typed, spelled[index], gap)
       if group == wanted { expected.push(Match { marker: list[index], lit_in_name }) }
     }
