@@ -1,6 +1,10 @@
 # Notes
 
 ## Open questions
+- Is "I" the capital of Turkish "ı", and "İ" of "i"? Rule 16 would then make "kır" and "kir" one
+  name, since both are "KIR", and typing one could land on the other, against rule 8. So "I" pairs
+  only with "i". The same markers are listed either way, but "IŞIK" counts as "ışık" with other
+  accents, so it can go below another name that differs only in accents.
 - Should a typed timecode or step that lands on a marker take the pre-roll? The pre-roll's ticket
   says that a marker found by typing does, but rules 5 and 11 say that it lands on that very frame.
   The rules win, so with `--pre-roll 60` in the broadcast example, `music` prints 4499 and `10203`
@@ -33,6 +37,8 @@
 13. The number on the row that I choose is the number that's printed.
 14. A pre-roll never changes which markers are listed, their order, or which characters match.
 15. Without `--pre-roll`, or with 0, every row lands on its own frame, and none shows "from".
+16. Changing the case of a name's letters never changes which markers are listed, their order, or
+    where Enter takes me.
 
 ## Other rules
 - The rate is 29.97 fps, so frames run from 00 to 29. Hours run from 00 to 23.
@@ -57,7 +63,8 @@
   pasted, and make no difference to a name's group. Joiners and a flag's tags still count, since
   they change how a word is drawn.
 - Names match whatever their case or accents, and typed words match in any order.
-- Case never chooses between two names, so "Take a" and "Take A" are one name.
+- Case never chooses between two names, so "Take a" and "Take A" are one name. A letter's other case
+  is the one letter that Unicode's default rules pair it with, so that of "ß" isn't "SS".
 - When the text is a name, the matches are ranked in three groups. Words are parted by tabs or
   any kind of space, however many, and those around a name are ignored.
   1. The name has exactly the typed words, in order. Those that also have just the typed accents or
@@ -70,8 +77,10 @@
 - In the first two groups, the beginnings that matched are lit, in the earliest words that serve. A
   `#` or a zero that's passed over isn't lit.
 - Within a group, better matches go first, and names that match equally well go shortest first.
-  Other ties, and the list with nothing typed, are in timeline order, and markers on one frame keep
-  the file's order.
+  A letter with its accents counts as one character, as does an emoji, and an invisible character
+  as none. Other ties, and the list with nothing typed, are in timeline order, and markers on one
+  frame keep the file's order. An accent that's typed alone lists every marker in that order too,
+  with nothing lit.
 - If neither `/` nor `+` is typed, a name ranks as it would with a plus for each slash, below a
   timecode too. A typed one doesn't find the other, and a slash may then change a name's place.
 - The rows below a timecode aren't grouped, even if it's refused. Better matches go first, and those

@@ -781,8 +781,8 @@ test "two names that differ in the case of any one letter go in timeline order" 
     // This one is an accent, though its capital is a letter.
     if one == '\u{345}' or other == '\u{345}' { continue }
 
-    names = ["a{one}b1", "a{other}b1"]
-    for typed in ["a", "{one}", "b", "1", "a{one}", "a{other}b1"] {
+    names = ["a{one}b45", "a{other}b45"]
+    for typed in ["a", "{one}", "b", "45", "a{one}", "a{other}b45"] {
       expect outcome(names, typed).0.last_items(2) == [0, 1]
     }
   }

@@ -133,7 +133,7 @@ pub fn by_name(markers: [Marker], typed: Str) -> List<Match> {
 }
 
 // Returns the markers whose names have each typed word's letters, with the best first. Ties go to
-// the shorter name. The order of the typed words makes no difference.
+// the name that looks shorter. The order of the typed words makes no difference.
 fn by_letters(markers: [Marker], typed: Str) -> List<Match> {
   claim every found in result { markers.has(found.marker) }
 
@@ -142,25 +142,37 @@ fn by_letters(markers: [Marker], typed: Str) -> List<Match> {
 
   // A capital would make the query match case, and Caps Lock shouldn't hide a marker.
   query = fuzzy.query(unicode.lower_simple(plainly_spaced))
-  names = markers.map(marker => searched_form(marker.name, typed))
-  query.best_match_indexes(names, names.size).map(index => {
-    marker = markers[index]
-    lit_in_name = punctuation.offsets_in(marker.name, query.match_offsets(names[index]))
-    Match { marker, lit_in_name }
-  })
+  var scored = List<(Int, Int, Match)>()
+  for marker in markers {
+    score = query.score(scored_form(marker.name, typed)) else continue
+    length = words.seen_length(marker.name)
+    scored.push((score, length, Match { marker, lit_in_name: lit_by(query, marker.name) }))
+  }
+
+  // A query with no letters matches even an empty name, and leaves the order as it is.
+  if query.score("") is none {
+    scored.sort_by_int(entry => entry.1)
+    scored.sort_by_int(entry => -1 - entry.0)
+  }
+
+  scored.map(entry => entry.2)
 }
 
-// The name as the matcher is given it. The matcher is made for paths, and marks down what comes
-// before a slash, so that becomes a plus, unless a typed sign has to tell the two apart.
-fn searched_form(name: Str, typed: Str) -> Text {
-  plain = punctuation.plain(name)
-  if not plain.has('/') or typed.has('/') or typed.has('+') { return plain }
-  plain.replace("/", "+")
+// The matcher is made for paths, so it marks up a capital inside a word, and marks down what comes
+// before a slash. A name is scored without either, unless a typed sign has to tell / from +.
+fn scored_form(name: Str, typed: Str) -> Text {
+  lower = unicode.lower_simple(punctuation.plain(name))
+  if not lower.has('/') or typed.has('/') or typed.has('+') { return lower }
+  lower.replace("/", "+")
+}
+
+fn lit_by(query: fuzzy.Query, name: Str) -> List<Size> {
+  punctuation.offsets_in(name, query.match_offsets(punctuation.plain(name)))
 }
 
 // The better of a marker's two scores for a timecode, if it has either. This is for claims.
 pub fn timecode_score(marker: Marker, typed: Str, digits: Str) -> Int? {
-  in_name = fuzzy.query(typed).score(searched_form(marker.name, typed))
+  in_name = fuzzy.query(typed).score(scored_form(marker.name, typed))
   in_label = fuzzy.query(digits).score(label_digits(marker.frame)) else return in_name
   max(in_label, in_name else in_label)
 }
@@ -207,11 +219,10 @@ pub fn by_timecode(markers: [Marker], typed: Str, digits: Str) -> List<Match> {
     }
 
     shown = label_digits(marker.frame)
-    name = searched_form(marker.name, typed)
-    scores = [label_query.score(shown), name_query.score(name)]
+    scores = [label_query.score(shown), name_query.score(scored_form(marker.name, typed))]
     best = scores.filter_map(score => score).max() else continue
     lit_in_label = label_query.match_offsets(shown).map(position => digit_offsets[position])
-    lit_in_name = punctuation.offsets_in(marker.name, name_query.match_offsets(name))
+    lit_in_name = lit_by(name_query, marker.name)
     scored.push((best, Match { marker, lit_in_label, lit_in_name }))
   }
 

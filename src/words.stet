@@ -34,6 +34,11 @@ pub fn visible(text: Str) -> Text {
   seen
 }
 
+// Counts characters as a reader does, so a letter with its accents is one.
+pub fn seen_length(text: Str) -> Int {
+  if text.is_ascii() { text.size } else { unicode.grapheme_count(visible(text)) }
+}
+
 // The two joiners and a flag's tags take no room either, but they change how a word is drawn.
 fn is_invisible(char: Char) -> Bool {
   if char is '\u{200c}' | '\u{200d}' | '\u{e0020}'..='\u{e007f}' { return false }
