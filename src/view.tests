@@ -610,3 +610,42 @@ test "with any pre-roll, Enter jumps to the number and the last label on the cho
     }
   }
 }
+
+const lamp_room = """
+  00:00:10;00 Interview with the harbor master at the lamp room, take 1
+  00:00:20;00 Interview with the harbor master at the lamp room, take 2
+  """
+
+fn lamp_room_screen() -> Screen { Screen.new(lamp_room, (80, 8), pre_roll: 60) }
+
+fn drawn_rows(frame: tui.Frame) -> List<Text> {
+  frame.text().lines().filter(line => line.contains(";")).map(line => copy line)
+}
+
+test "a long name shows its end if that's what matched, even if its start matched too" {
+  var screen = lamp_room_screen()
+  frame = screen.press(each("take 2", "int take 2"))
+  expect drawn_rows(frame)
+    == ["│ 00:00:20;00  …r master at the lamp room, take 2  from 00:00:18;00      540   │"]
+  expect lit_lines(frame) == ["take2"]
+  _ = screen.press("\r")
+  expect screen.app.jump == 540
+}
+
+test "long names that differ only after what matched can be told apart" {
+  var screen = lamp_room_screen()
+  expect drawn_rows(screen.press("take")) == [
+    "│ 00:00:10;00  …r master at the lamp room, take 1  from 00:00:08;00      240   │",
+    "│ 00:00:20;00  …r master at the lamp room, take 2  from 00:00:18;00      540   │",
+  ]
+}
+
+test "a long name is cut at its end if that hides nothing that matched" {
+  var screen = lamp_room_screen()
+  frame = screen.press("int")
+  expect drawn_rows(frame) == [
+    "│ 00:00:10;00  Interview with the harbor master …  from 00:00:08;00      240   │",
+    "│ 00:00:20;00  Interview with the harbor master …  from 00:00:18;00      540   │",
+  ]
+  expect lit_lines(frame) == ["Int", "Int"]
+}
