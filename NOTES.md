@@ -39,6 +39,8 @@
 15. Without `--pre-roll`, or with 0, every row lands on its own frame, and none shows "from".
 16. Changing the case of a name's letters never changes which markers are listed, their order, or
     where Enter takes me.
+17. A marker that's listed for its name shows a lit character of it, if the row has ten columns for
+    the name.
 
 ## Other rules
 - The rate is 29.97 fps, so frames run from 00 to 29. Hours run from 00 to 23.
@@ -109,3 +111,9 @@
   selected. Every marker below it has the pre-roll, even a second one on that same frame.
 - A pre-roll may be longer than the timeline. One that's wrong is reported before the list is read.
 - A row that's too wide gives up its name first, and then the landing's label.
+- A name is cut at its end, unless that would hide a matched character. Then a later stretch is
+  shown, with "…" at each cut. It has all the matched characters if they fit together, and else the
+  last one. It runs to the name's end if there's room for that too, and otherwise has them in its
+  middle. A tab counts as eight columns in this.
+- If no stretch has room for the last matched character, the name is cut at its end. With ten
+  columns, that takes one character over eight columns wide, which no real word has.

@@ -14,6 +14,10 @@ const notice = Style { color: :cyan }
 const warning = Style { color: :magenta }
 const error = Style { color: :red, bold: true }
 
+const label_columns = 11
+const number_columns = 8
+const gap = 2
+
 pub data App {
   picker: Picker,
   has_bounds: Bool,
@@ -123,14 +127,44 @@ fn show_row(state: Picker, index: Size) {
 }
 
 fn destination_row(number: Size, label: List<Run>, name: List<Run>, from: FrameNumber? = none) {
-  ui.row(gap: 2, () => {
-    ui.styled_text(label, wraps: false, width: :fixed(11))
-    ui.styled_text(name, wraps: false, width: :fill)
-    if from is some(frame) { ui.label("from {label_of(frame)}") }
+  landing = from.map(frame => "from {label_of(frame)}")
+  beside_name =
+    label_columns + gap + gap + number_columns + (landing.map(text => text.size + gap) else 0)
+
+  ui.with_size(height: :fixed(1), (columns, _) => ui.row(gap: gap, () => {
+    ui.styled_text(label, wraps: false, width: :fixed(label_columns))
+    ui.styled_text(with_lit_in_view(name, columns - beside_name), wraps: false, width: :fill)
+    if landing is some(text) { ui.label(text) }
 
     // The space keeps the number clear of the scrollbar.
-    ui.label("{number} ", align: :right, width: :fixed(8))
-  })
+    ui.label("{number} ", align: :right, width: :fixed(number_columns))
+  }))
+}
+
+// A name that's too wide is cut at its end as it's drawn. If that would hide a lit character, this
+// cuts its start too. Each run is one character.
+fn with_lit_in_view(name: [Run], columns: Int) -> List<Run> {
+  first = name.find_where(run => run.style == lit) else return name
+  last = name.find_last_where(run => run.style == lit) else first
+
+  // Whatever follows the last lit character needs a column, for its "…".
+  after = tui.row_width(name[last + 1..])
+  room = columns - min(after, 1)
+  if tui.row_width(name[..last + 1]) <= room { return name }
+
+  // So does the cut at the start.
+  var start = if 1 + tui.row_width(name[first..last + 1]) <= room { first } else { last }
+  needed = 1 + tui.row_width(name[start..last + 1])
+  if needed > room { return name }
+
+  // The stretch runs to the name's end if it can, and otherwise has what's lit in its middle.
+  var spare = if needed + after <= columns { columns - needed - after } else { (room - needed) / 2 }
+  while tui.display_width(name[start - 1].text) <= spare {
+    start -= 1
+    spare -= tui.display_width(name[start].text)
+  }
+
+  [Run { text: "…" }] + name[start..]
 }
 
 // A letter is lit together with its accents, since they share a cell.

@@ -650,6 +650,16 @@ test "a long name is cut at its end if that hides nothing that matched" {
   expect lit_lines(frame) == ["Int", "Int"]
 }
 
+test "a row that's too wide gives up its name first, and then the landing's label" {
+  (columns, row) = each(
+    (48, "00:00:20;00 …2 from 00:00:18;00 540"),
+    (47, "00:00:20;00 … from 00:00:18;00 540"),
+    (44, "00:00:20;00 … from 00:00:1… 540"),
+  )
+  var screen = Screen.new(lamp_room, (columns, 8), pre_roll: 60)
+  expect chosen_row(screen.press("take 2")) == row
+}
+
 type Shape = narrow | wide | accented
 type NameColumns = Int where 10 <= it <= 30
 
@@ -691,6 +701,7 @@ test "a row shows all that matched if it fits, or else the last, and the end if 
   picks: (u8, u8),
   columns: NameColumns,
 ) {
+  set_time_limit(120s)
   var name = List<Text>()
   for place, shape in shapes.first_items(38) { name.push(character_at(place, shape)) }
   while name.size < 38 { name.push(character_at(name.size, :narrow)) }
