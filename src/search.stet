@@ -132,29 +132,77 @@ pub fn by_name(markers: [Marker], typed: Str) -> List<Match> {
   spelled + whole + begun + rest
 }
 
-// Returns the markers whose names have each typed word's letters, with the best first. Ties go to
-// the name that looks shorter. The order of the typed words makes no difference.
-fn by_letters(markers: [Marker], typed: Str) -> List<Match> {
-  claim every found in result { markers.has(found.marker) }
-
+fn query_for_name(typed: Str) -> fuzzy.Query {
   // The matcher doesn't part words at every kind of space.
   plainly_spaced = unicode.words(typed).join(" ")
 
   // A capital would make the query match case, and Caps Lock shouldn't hide a marker.
-  query = fuzzy.query(unicode.lower_simple(plainly_spaced))
+  fuzzy.query(unicode.lower_simple(plainly_spaced))
+}
+
+// How well a name matches, if it does. This is for claims.
+fn name_score(typed: Str, name: Str) -> Int? {
+  query_for_name(typed).score(scored_form(name, typed))
+}
+
+// Better matches go first, and those that match equally well go shortest first.
+spec fn may_go_above(typed: Str, above: Str, below: Str) -> Bool {
+  name_score(typed, above) is some(better)
+    and name_score(typed, below) is some(worse)
+    and (better > worse
+      or (better == worse and words.seen_length(above) <= words.seen_length(below)))
+}
+
+// Returns the markers whose names have each typed word's letters, with the best first. Ties go to
+// the name that looks shorter. The order of the typed words makes no difference.
+fn by_letters(markers: [Marker], typed: Str) -> List<Match> {
+  claim is_permutation(
+    markers_of(result),
+    markers.filter(marker => name_score(typed, marker.name) is not none),
+  )
+  claim every found in result { markers.has(found.marker) }
+  claim if query_for_name(typed).score("") is none {
+    every below in 0..result.size {
+      every above in 0..below {
+        may_go_above(typed, result[above].marker.name, result[below].marker.name)
+      }
+    }
+  }
+
+  query = query_for_name(typed)
   var scored = List<(Int, Int, Match)>()
-  for marker in markers {
+  for index, marker in markers {
+    invariant scored.map(entry => entry.2.marker)
+      == markers[..index].filter(other => name_score(typed, other.name) is not none)
+    invariant every entry in scored {
+      name_score(typed, entry.2.marker.name) == some(entry.0)
+        and words.seen_length(entry.2.marker.name) == entry.1
+    }
+
     score = query.score(scored_form(marker.name, typed)) else continue
     length = words.seen_length(marker.name)
     scored.push((score, length, Match { marker, lit_in_name: lit_by(query, marker.name) }))
   }
 
   // A query with no letters matches even an empty name, and leaves the order as it is.
+  spec unsorted = scored
   if query.score("") is none {
     scored.sort_by_int(entry => entry.1)
     scored.sort_by_int(entry => -1 - entry.0)
+    prove every j in 0..scored.size {
+      every i in 0..j {
+        scored[i].0 >= scored[j].0 and if scored[i].0 == scored[j].0 { scored[i].1 <= scored[j].1 }
+      }
+    }
   }
 
+  prove every entry in scored {
+    name_score(typed, entry.2.marker.name) == some(entry.0)
+      and words.seen_length(entry.2.marker.name) == entry.1
+  }
+
+  proof permutation_map(scored, unsorted, entry => entry.2.marker)
+  prove markers_of(scored.map(entry => entry.2)) == scored.map(entry => entry.2.marker)
   scored.map(entry => entry.2)
 }
 
