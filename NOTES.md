@@ -5,12 +5,6 @@
   name, since both are "KIR", and typing one could land on the other, against rule 8. So "I" pairs
   only with "i". The same markers are listed either way, but "IŞIK" counts as "ışık" with other
   accents, so it can go below another name that differs only in accents.
-- Should a typed timecode or step that lands on a marker take the pre-roll? The pre-roll's ticket
-  says that a marker found by typing does, but rules 5 and 11 say that it lands on that very frame.
-  The rules win, so with `--pre-roll 60` in the broadcast example, `music` prints 4499 and `10203`
-  prints 4559, though both rows are "Music in".
-- Where should a marker land if it's nearer to the start than the pre-roll is long? A full pre-roll
-  would break rule 6, so it lands on the start, and isn't refused.
 
 ## Rules that must always hold
 1. A frame number turned into its label and back is the same frame.
