@@ -94,6 +94,18 @@ with tempfile.NamedTemporaryFile("w", encoding="utf-8") as pasted_names:
     check([PROGRAM, pasted_names.name], "Tom's take\r", (0, "600"))
     check([PROGRAM, pasted_names.name], "Tom’s take two\r", (0, "300"))
 
+# A number after a zero, a slash, a capital and a name that isn't ASCII each leave the first on top.
+for first, second, typed in [
+    ("Take 01", "Take 10", "take 1"),
+    ("Music in (L/R)", "Musical interlude", "music in"),
+    ("Voiceover", "VoiceOver", "Voiceover"),
+    ("Interview Иван", "Interview Robert", "interview"),
+]:
+    with tempfile.NamedTemporaryFile("w", encoding="utf-8") as rivals:
+        rivals.write(f"00:00:10;00 {first}\n00:00:20;00 {second}\n")
+        rivals.flush()
+        check([PROGRAM, rivals.name], typed + "\r", (0, "300"))
+
 # The warning about a list with only colons doesn't go down the pipe, and moves no frame.
 with tempfile.NamedTemporaryFile("w") as colons:
     colons.write("# reel 1; rough\n01:00:00:00 Start; bars\n01:10:00:00 Act 2\n")
@@ -127,3 +139,10 @@ with tempfile.NamedTemporaryFile("w") as pair:
     pair.flush()
     pasted = f"\x1b[200~Scene 2 take 1{filler}\x1b[201~\r"
     check(["sh", "-c", 'exec "$0" "$1" 2>/dev/null', PROGRAM, pair.name], pasted, (0, "900"))
+
+# A name of 160 KB is drawn from its far end, which is what matched.
+with tempfile.NamedTemporaryFile("w", encoding="utf-8") as huge:
+    filler = "note é " * 20_000
+    huge.write(f"00:00:10;00 {filler}take 1\n00:00:20;00 {filler}take 2\n")
+    huge.flush()
+    check(["sh", "-c", 'exec "$0" "$1" 2>/dev/null', PROGRAM, huge.name], "take 2\r", (0, "600"))
