@@ -109,5 +109,5 @@
   shown, with "…" at each cut. It has all the matched characters if they fit together, and else the
   last one. It runs to the name's end if there's room for that too, and otherwise has them in its
   middle. A tab counts as eight columns in this.
-- If no stretch has room for the last matched character, the name is cut at its end. With ten
-  columns, that takes one character over eight columns wide, which no real word has.
+- If no stretch has room for the last matched character, the name is cut at its end. In ten
+  columns, that only happens to a character that's over eight columns wide.
