@@ -2,6 +2,7 @@
 import sockets { FakeSignals }
 import system { FakeDisk, FakeEnv, FakeLog, FakeStdin, FakeStdout }
 import unix { FakeTerminal }
+import ./helpers { broadcast, click, down, page_down, up }
 
 const leave_screen = "\x1b[?1049l"
 
@@ -59,8 +60,6 @@ test "the frame that's printed is that of a row that was scrolled to" {
   run_as_written()
   lines = List.filled_by(200, n => "{timecode.label_of(n * 100)} Shot {n}\n")
   Fs.files["reel.txt"] = lines.join("").into_bytes()
-  page_down = "\x1b[6~"
-  up = "\x1b[A"
   Stdin.after(1s, page_down.repeat(200) + up.repeat(2) + "\r")
   expect main() == 0 and printed() == "19700\n"
 }
@@ -109,16 +108,12 @@ test "it says so if there's no terminal" {
   expect main() == 1 and Log.lines.any(line => line.contains("can't use the terminal"))
 }
 
-const broadcast = embed "../examples/broadcast.txt"
-
 fn expect_to_print(number: Int, list: [u8], keys: Str) {
   run_as_written()
   Fs.files["reel.txt"] = copy list
   Stdin.after(1s, "{keys}\r")
   expect main() == 0 and printed() == "{number}\n"
 }
-
-const down = "\x1b[B"
 
 test "the number that's printed counts from the timeline's start" {
   (keys, number) = each(
@@ -188,7 +183,7 @@ test "a playhead that isn't one of the timeline's numbers is refused, and no scr
     ("1.5", "--at has to be an integer"),
     ("", "--at has to be an integer"),
   )
-  Fs.files["reel.txt"] = copy broadcast
+  Fs.files["reel.txt"] = copy broadcast.bytes
   Env.arguments = ["--at", at, "reel.txt"]
   expect main() == 2 and Stdout.out.is_empty()
   expect Log.lines.any(line => line.contains(reason))
@@ -217,12 +212,12 @@ test "with a playhead, a marker named like a step is reached by Down, or by its 
 }
 
 test "with a pre-roll, the number that's printed is the landing's" {
-  click_on_third_row = "\x1b[<0;10;7M\x1b[<0;10;7m"
+  click_on_third_row = click(2)
   (pre_roll, keys, number) = each(
     (60, "music", 4499),
     (60, "credits", 51_190),
     (60, down, 2638),
-    (60, click_on_third_row, 4499),
+    (60, click_on_third_row[..], 4499),
     (60, "bars", 0),
     (61, "music", 4498),
     (62, "music", 4497),

@@ -1,3 +1,5 @@
+import ./helpers { broadcast }
+
 const reel = """
   00:01:00;02 Titles
   00:01:02;03 Interview
@@ -435,17 +437,6 @@ test "no other character passes for a quote or a dash" {
   picker.search(each("'", `"`, "-"))
   expect picker.rows.is_empty()
 }
-
-const broadcast = """
-  start 00:58:30;00
-  00:58:30;00 Bars and tone
-  01:00:00;00 Cold open
-  01:01:02;03 Music in
-  01:10:00;00 Act 2
-  01:12:00;02 +3
-  01:27:00;02 End credits
-  END 01:27:30;00
-  """
 
 fn landing_label(typed: Str, list: Str) -> Text? {
   after_typing(typed, list).destination().map(frame => "{timecode.label_of(frame)}")

@@ -1,23 +1,8 @@
 // A Session runs the view with no terminal.
+import ./helpers { broadcast, documentary }
+import ./helpers { backspace, ctrl_u, escape, home, left, right, undo, word_left, yank }
+import ./helpers { click, down, lines_above_list, page_down, page_up, up, wheel_down, wheel_up }
 import ./markers
-
-const up = "\x1b[A"
-const down = "\x1b[B"
-const left = "\x1b[D"
-const right = "\x1b[C"
-const word_left = "\x1bb"
-const home = "\x1b[H"
-const page_up = "\x1b[5~"
-const page_down = "\x1b[6~"
-const wheel_up = "\x1b[<64;10;6M"
-const wheel_down = "\x1b[<65;10;6M"
-const escape = "\x1b"
-const backspace = "\x7f"
-const ctrl_u = "\x15"
-const yank = "\x19"
-const undo = "\x1f"
-
-const documentary: [u8] = embed "../examples/documentary.txt"
 
 const reel = """
   00:00:10;00 Print master
@@ -94,7 +79,7 @@ test "a whole name is the first row with every word lit, and Enter jumps to it" 
 }
 
 test "in the documentary, the interview with Zoë is as short as Tom's, and comes first" {
-  var screen = Screen.new(documentary.utf8_lossy())
+  var screen = Screen.new(documentary)
   expect chosen_row(screen.press("int")) == "00:02:18;20 Interview: Zoë Marsh 4156"
   _ = screen.press("\r")
   expect screen.app.jump == 4156
@@ -126,13 +111,13 @@ test "the rows follow the text as it's erased" {
 }
 
 test "Ctrl-U clears the text after the cursor too" {
-  var screen = Screen.new(documentary.utf8_lossy())
+  var screen = Screen.new(documentary)
   _ = screen.press("10203{left}{left}{ctrl_u}500\r")
   expect screen.app.jump == 150
 }
 
 test "Ctrl-U at the start of the text brings back every marker, and selects the first" {
-  var screen = Screen.new(documentary.utf8_lossy())
+  var screen = Screen.new(documentary)
   frame = screen.press("music{home}{ctrl_u}")
   expect screen.app.picker.typed == "" and frame.text().contains("18 of 18 markers")
   expect chosen_row(frame) == "00:00:00;00 Bars and tone 0"
@@ -210,19 +195,12 @@ test "after any keys and clicks, Enter jumps to the frame on the highlighted row
   }
 }
 
-// The border and the lines above the list, and then those below it too.
-const lines_above_list = 4
-const lines_around_list = 6
+// Below the list are the border and the line of keys.
+const lines_around_list = lines_above_list + 2
 
 // Forty markers, with "Shot 7" at frame 700. The usual screen has room for five.
 fn shots() -> Text {
   List.filled_by(40, n => "{label_of(n * 100)} Shot {n}\n").join("")
-}
-
-// The terminal counts its lines from 1.
-fn click(list_line: Int) -> Text {
-  line = lines_above_list + list_line + 1
-  "\x1b[<0;10;{line}M\x1b[<0;10;{line}m"
 }
 
 fn jump_among_shots(keys: Str) -> FrameNumber? {
@@ -361,17 +339,6 @@ test "the warning changes no other line and no jump, whatever the keys and the s
 
   expect warned.app.jump == usual.app.jump
 }
-
-const broadcast = """
-  start 00:58:30;00
-  00:58:30;00 Bars and tone
-  01:00:00;00 Cold open
-  01:01:02;03 Music in
-  01:10:00;00 Act 2
-  01:12:00;02 +3
-  01:27:00;02 End credits
-  END 01:27:30;00
-  """
 
 fn broadcast_screen(at: Int? = none, pre_roll: PreRoll = 0) -> Screen {
   Screen.new(broadcast, (80, 12), at, pre_roll)
