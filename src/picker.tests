@@ -1,79 +1,65 @@
-import ./helpers { broadcast }
+import ./helpers
+import ./markers { MarkerList, parse }
+import ./typing { after_typing, list_of }
 
-const reel = """
+const broadcast = parse(helpers.broadcast)
+
+const reel = parse("""
   00:01:00;02 Titles
   00:01:02;03 Interview
   00:01:02;03 Music in
   00:20:00;00 Take 45
   00:30:00;00 Slate 102:03
   01:02:07;25 Credits
-  """
-
-fn after_typing(typed: Str, list: Str = reel, at: Int? = none, pre_roll: PreRoll = 0) -> Picker {
-  parsed = markers.parse(list)
-  playhead = at.map(number => parsed.timeline.frame_at(number) else panic("it's outside"))
-  var picker = Picker.new(parsed.markers, parsed.timeline, playhead, pre_roll)
-  picker.search(typed)
-  picker
-}
-
-fn rows_for(typed: Str, list: Str = reel, at: Int? = none) -> List<Text> {
-  after_typing(typed, list, at).rows.map(row => match row {
-    :marker(found) => copy found.marker.name
-    :frame(frame) => "frame {frame}"
-    :refused(refusal) => "refused {refusal.name}"
-    :outside => "outside"
-  })
-}
+  """)
 
 test "a new picker lists every marker, and selects the first" {
-  picker = Picker.new(markers.parse(reel).markers)
+  picker = Picker.new(reel.markers)
   expect picker.rows.size == 6 and picker.destination() == 1800
 }
 
 test "with nothing typed, a marker that has no name stays in its place" {
-  expect rows_for(each("", " "), "00:00:01;00 Titles\n00:00:02;00") == ["Titles", ""]
+  expect after_typing(each("", " "), parse("00:00:01;00 Titles\n00:00:02;00")).names
+    == ["Titles", ""]
 }
 
 test "a name leads to its marker, and one that matches nothing leads nowhere" {
-  expect after_typing("music").destination() == 1861
-  expect rows_for("zzz").is_empty() and after_typing("zzz").destination() is none
+  expect after_typing("music", reel).jump == 1861
+  expect after_typing("zzz", reel).names.is_empty() and after_typing("zzz", reel).jump is none
 }
 
 test "the markers at a typed timecode come first, once each" {
-  expect rows_for(each("10203", " 10203 ")) == ["Interview", "Music in", "Slate 102:03"]
-  expect rows_for("1:2:3") == ["Interview", "Music in"]
+  expect after_typing(each("10203", " 10203 "), reel).names
+    == ["Interview", "Music in", "Slate 102:03"]
+  expect after_typing("1:2:3", reel).names == ["Interview", "Music in"]
 }
 
 test "a timecode with no marker comes before the markers that look like it" {
-  expect rows_for("725") == ["frame 235", "Credits"]
-  expect after_typing("725").destination() == 235
+  expect after_typing("725", reel).names == ["frame 235", "Credits"]
+  expect after_typing("725", reel).jump == 235
 }
 
 test "a skipped label snaps, onto a marker if one is there" {
-  expect rows_for(each("10000", "10001"))[0] == "Titles"
-  expect after_typing(each("20000", "20001", "20002")).destination() == 3598
-  expect after_typing("100000").destination() == 17_982
+  expect after_typing(each("10000", "10001"), reel).names[0] == "Titles"
+  expect after_typing(each("20000", "20001", "20002"), reel).jump == 3598
+  expect after_typing("100000", reel).jump == 17_982
 }
 
 test "a refused timecode leads nowhere, but a marker that matches it can still be chosen" {
-  expect rows_for("10275") == ["refused frames", "Credits"]
-  expect rows_for("102:03") == ["refused shape", "Slate 102:03"]
+  expect after_typing("10275", reel).names == ["refused frames", "Credits"]
+  expect after_typing("102:03", reel).names == ["refused shape", "Slate 102:03"]
 
-  var picker = after_typing("45")
-  expect picker.destination() is none
-  picker.select(1)
-  expect picker.destination() == 35_964
+  outcome = after_typing("45", reel)
+  expect outcome.jump is none and outcome.numbers == [none, 35_964]
 }
 
 test "a name is matched by the text as it was typed, even if that reads as a timecode" {
-  var picker = Picker.new(markers.parse("00:00:00;00 Scene 1.2").markers)
-  picker.search("1.2")
-  expect picker.rows is [:frame(32), :marker(found)] and found.lit_in_name == [6, 7, 8]
+  outcome = after_typing("1.2", parse("00:00:00;00 Scene 1.2"))
+  expect outcome.rows is [:frame(32), :marker(found)] and found.lit_in_name == [6, 7, 8]
 }
 
 test "typing selects the first row again" {
-  var picker = after_typing("")
+  var picker = Picker.new(reel.markers)
   picker.select(5)
   picker.search("t")
   expect picker.selected == 0
@@ -94,7 +80,7 @@ test "no typed text or marker name makes the search panic" (list: List<Marker>, 
   expect picker.typed == typed
 }
 
-const takes = """
+const takes = parse("""
   00:00:10;00 Scene 1 take 2
   00:00:20;00 Scene 2 take 11
   00:00:30;00 Scene 2 take 1
@@ -102,41 +88,38 @@ const takes = """
   00:00:50;00 Scene 21 take 2
   00:01:00;02 Scene 3, take 4: best, use this one
   00:01:10;00 Scene 4 take 3
-  """
-
-fn frames_for(typed: Str) -> List<Int> {
-  after_typing(typed, takes).rows.filter_map(row => row.own_frame()).map(frame => Int(frame))
-}
+  """)
 
 test "a whole name leads to its marker, and the other matches are still listed" {
-  expect after_typing("Scene 2 take 1", takes).destination() == 900
-  expect frames_for("Scene 2 take 1").sorted() == [300, 600, 900, 1200, 1500]
+  expect after_typing("Scene 2 take 1", takes).jump == 900
+  expect after_typing("Scene 2 take 1", takes).frames.sorted() == [300, 600, 900, 1200, 1500]
 }
 
 test "a whole name may differ in case and spacing, and all of its words are lit" {
-  picker = after_typing("SCENE  21 take 2", takes)
-  expect picker.destination() == 1500
-  expect picker.rows[0] is :marker(found)
+  outcome = after_typing("SCENE  21 take 2", takes)
+  expect outcome.jump == 1500
+  expect outcome.rows[0] is :marker(found)
     and found.lit_in_name == [0, 1, 2, 3, 4, 6, 7, 9, 10, 11, 12, 14]
 }
 
 test "of two names that differ only in their marks, each leads to its own marker" {
   // After the first pair, these are: bus and pass, tomorrow and total, and rice and news.
   (first, second) = each(("Resume", "Résumé"), ("バス", "パス"), ("कल", "कुल"), ("ข้าว", "ข่าว"))
-  list = "00:00:01;00 {first}\n00:00:02;00 {second}"
-  expect rows_for(first, list) == [first, second]
-  expect rows_for(second, list) == [second, first]
+  list = parse("00:00:01;00 {first}\n00:00:02;00 {second}")
+  expect after_typing(first, list).names == [first, second]
+  expect after_typing(second, list).names == [second, first]
 }
 
 test "a name with the typed accents comes first, whatever its case or how they're encoded" {
-  list = "00:00:01;00 Résumés\n00:00:02;00 Resume\n00:00:03;00 Re\u{301}sume\u{301}"
-  expect rows_for(each("résumé", "RÉSUMÉ"), list) == ["Re\u{301}sume\u{301}", "Resume", "Résumés"]
+  list = parse("00:00:01;00 Résumés\n00:00:02;00 Resume\n00:00:03;00 Re\u{301}sume\u{301}")
+  expect after_typing(each("résumé", "RÉSUMÉ"), list).names
+    == ["Re\u{301}sume\u{301}", "Resume", "Résumés"]
 }
 
 test "a name is reached as it looks, though it has a no-break space or an invisible mark" {
   name = each("Scene\u{a0}2 take 1", "\u{200e}Scene 2 take 1")
-  list = "00:00:01;00 Scene 1 take 2\n00:00:02;00 {name}"
-  expect after_typing("Scene 2 take 1", list).destination() == 60
+  list = parse("00:00:01;00 Scene 1 take 2\n00:00:02;00 {name}")
+  expect after_typing("Scene 2 take 1", list).jump == 60
 }
 
 test "a joiner or a flag's tags change how a name is drawn, so they tell two names apart" {
@@ -148,56 +131,58 @@ test "a joiner or a flag's tags change how a name is drawn, so they tell two nam
       "🏴\u{e0067}\u{e0062}\u{e0077}\u{e006c}\u{e0073}\u{e007f}",
     ),
   )
-  list = "00:00:01;00 {first}\n00:00:02;00 {second}"
-  expect rows_for(first, list)[0] == first and rows_for(second, list)[0] == second
+  list = parse("00:00:01;00 {first}\n00:00:02;00 {second}")
+  expect after_typing(first, list).names[0] == first
+    and after_typing(second, list).names[0] == second
 }
 
 test "a wide space, as a Japanese keyboard types, parts words too" {
-  expect frames_for("take\u{3000}3\u{3000}scene\u{3000}4") == [2098, 1800]
+  expect after_typing("take\u{3000}3\u{3000}scene\u{3000}4", takes).frames == [2098, 1800]
 }
 
 test "a name whose words begin with the typed ones, in order, comes before other matches" {
-  expect after_typing("sc 2 t 1", takes).destination() == 900
-  expect frames_for("scene 3 take 4") == [1800, 2098]
-  expect frames_for("take 1") == [900, 1200, 300, 600, 1500]
+  expect after_typing("sc 2 t 1", takes).jump == 900
+  expect after_typing("scene 3 take 4", takes).frames == [1800, 2098]
+  expect after_typing("take 1", takes).frames == [900, 1200, 300, 600, 1500]
 }
 
 test "words that no name has in order still match" {
-  expect frames_for("take 3 scene 4") == [2098, 1800]
+  expect after_typing("take 3 scene 4", takes).frames == [2098, 1800]
 }
 
 test "the rows below a timecode aren't ranked by their words, even if it's refused" {
-  expect frames_for("21") == [21, 1200, 1500, 600, 900]
-  expect rows_for("102:03", "00:00:01;00 Slate 102:03\n00:00:02;00 102:034")
+  expect after_typing("21", takes).frames == [21, 1200, 1500, 600, 900]
+  expect after_typing("102:03", parse("00:00:01;00 Slate 102:03\n00:00:02;00 102:034")).names
     == ["refused shape", "102:034", "Slate 102:03"]
 }
 
 test "rows below a timecode that match equally well go in timeline order, and not shortest first" {
   // These are a frame, a field that's out of range, and a field that's too long.
   typed = each("21", "45", "102:03")
-  list = """
+  list = parse("""
     00:00:09;00 Slate {typed}
     00:00:07;00 Slate {typed} pickup
     00:00:07;00 Slate {typed} again
     00:00:03;00 Slate {typed} from the top
-    """
-  expect rows_for(typed, list)[1..]
+    """)
+  expect after_typing(typed, list).names[1..]
     == [" from the top", " pickup", " again", ""].map(ending => "Slate {typed}{ending}")
 }
 
 test "timecodes that match equally well go in timeline order, whatever they're called" {
-  list = "00:09:07;25 A\n00:03:07;25 Zoom out\n00:06:07;25 Mid"
-  expect rows_for("725", list) == ["frame 235", "Zoom out", "Mid", "A"]
+  list = parse("00:09:07;25 A\n00:03:07;25 Zoom out\n00:06:07;25 Mid")
+  expect after_typing("725", list).names == ["frame 235", "Zoom out", "Mid", "A"]
 }
 
 test "below a timecode, a better match goes before an earlier one" {
-  list = "00:00:03;00 Slate 1 0 2 : 0 3\n00:00:09;00 Slate 102:03"
-  expect rows_for(each("102", "102:03"), list)[1..] == ["Slate 102:03", "Slate 1 0 2 : 0 3"]
+  list = parse("00:00:03;00 Slate 1 0 2 : 0 3\n00:00:09;00 Slate 102:03")
+  expect after_typing(each("102", "102:03"), list).names[1..]
+    == ["Slate 102:03", "Slate 1 0 2 : 0 3"]
 }
 
 test "names that match equally well and are as long go in timeline order, and then the file's" {
-  list = "00:00:09;00 Take A\n00:00:03;00 Take C\n00:00:03;00 Take B"
-  expect rows_for(each("", "take", "ake"), list) == ["Take C", "Take B", "Take A"]
+  list = parse("00:00:09;00 Take A\n00:00:03;00 Take C\n00:00:03;00 Take B")
+  expect after_typing(each("", "take", "ake"), list).names == ["Take C", "Take B", "Take A"]
 }
 
 fn leaves_no_trace(char: Char) -> Bool {
@@ -215,10 +200,7 @@ fn as_read(name: Str) -> List<Text> {
 
 // Types each marker's name in turn.
 fn expect_names_lead_to_their_markers(names: [Text]) {
-  var list = List<Marker>()
-  for index, name in names { list.push(Marker { frame: index, name }) }
-
-  var picker = Picker.new(list)
+  var picker = Picker.new(list_of(names, index => index).markers)
   for name in names {
     picker.search(name)
     if as_read(name).is_empty() or picker.reading is not :name { continue }
@@ -266,20 +248,14 @@ fn every_char_where(is_wanted: fn(Char) -> Bool) -> List<Char> {
   chars
 }
 
-// The frames that are listed, among takes that are easy to mix up, if the one at 900 has this name.
-fn frames_if_named(name: Str, typed: Str) -> List<FrameNumber> {
-  var list = markers.parse(takes).markers
-  list[2].name = name
-  var picker = Picker.new(list)
-  picker.search(typed)
-  picker.rows.filter_map(row => row.own_frame())
-}
-
-// Whichever of the two is listed, and whichever is typed, the same markers are found.
+// Among takes that are easy to mix up, the same markers are found whichever of the two is listed,
+// and whichever is typed.
 fn expect_to_pass_for_its_name(lookalike: Str) {
   name = "Scene 2 take 1"
   for (listed, typed) in [(lookalike, name), (name, lookalike), (lookalike, lookalike)] {
-    frames = frames_if_named(listed, typed)
+    var list = copy takes
+    list.markers[2].name = listed
+    frames = after_typing(typed, list).frames
     expect frames.first() == 900 and frames.sorted() == [300, 600, 900, 1200, 1500]
   }
 }
@@ -293,7 +269,7 @@ test "every kind of space is as good as a plain one, in a name and in what's typ
 test "no invisible character changes where a name or a timecode leads" {
   for unseen in every_char_where(leaves_no_trace) {
     expect_to_pass_for_its_name("{unseen}Sce{unseen}ne 2{unseen} {unseen} take 1")
-    expect frames_for("{unseen} 2{unseen}1") == [21, 1200, 1500, 600, 900]
+    expect after_typing("{unseen} 2{unseen}1", takes).frames == [21, 1200, 1500, 600, 900]
   }
 }
 
@@ -309,7 +285,7 @@ test "a whole name is found whatever character is in it" {
   }
 }
 
-const pasted_names = """
+const pasted_names = parse("""
   00:00:10;00 Tom's take two
   00:00:20;00 Tom’s take
   00:00:30;00 B–roll: harbor
@@ -319,13 +295,12 @@ const pasted_names = """
   00:01:10;00 Zoë’s line
   00:01:20;00 Don’t cut
   00:01:30;00 Don't cut
-  """
+  """)
 
 // Enter has to lead to the first of the frames.
 fn expect_among_pasted_names(typed: Str, frames: [FrameNumber]) {
-  picker = after_typing(typed, pasted_names)
-  expect picker.rows.filter_map(row => row.own_frame()) == frames
-  expect picker.destination() == frames[0]
+  outcome = after_typing(typed, pasted_names)
+  expect outcome.frames == frames and outcome.jump == frames[0]
 }
 
 test "a straight quote finds a curly one, and a curly one a straight one" {
@@ -368,6 +343,8 @@ table Piece    | written: Str | plain: Str {
   long_field   | "145:1"      | "145:1"
 }
 
+fn written_out(pieces: [Piece]) -> Text { pieces.map(piece => piece.written).join("") }
+
 fn with_plain_forms(text: Str) -> Text {
   var plain = copy text
   for piece in Piece.all { plain = plain.replace(piece.written, piece.plain) }
@@ -386,9 +363,7 @@ fn outline(row: Row) -> Text {
 
 // Each text is typed as it is and in plain forms, for the names as they are and in plain forms.
 fn expect_plain_forms_to_change_nothing(names: [Text], texts: [Text]) {
-  var list = List<Marker>()
-  for index, name in names { list.push(Marker { frame: index / 2, name }) }
-
+  list = list_of(names, index => index / 2).markers
   var picker = Picker.new(list)
   var plain =
     Picker.new(list.map(marker => Marker { ..marker, name: with_plain_forms(marker.name) }))
@@ -409,8 +384,7 @@ fn expect_plain_forms_to_change_nothing(names: [Text], texts: [Text]) {
 test "swapping a quote or a dash for its plain form changes no row, no light and no jump" (
   drawn: List<List<Piece>>,
 ) {
-  names =
-    drawn.first_items(10).map(name => name.first_items(6).map(piece => piece.written).join(""))
+  names = drawn.first_items(10).map(name => written_out(name.first_items(6)))
   expect_plain_forms_to_change_nothing(
     names + names.map(name => with_plain_forms(name)),
     names + Piece.all.map(piece => copy piece.written),
@@ -423,7 +397,7 @@ test "a quote or a dash scores as its plain form does, and is no longer, in any 
       + ["a{piece.written}145:1", "{piece.written}1{piece.written}4{piece.written}5"]
   })
 
-  // The matcher uses other code for a list of 256 names or more.
+  // In the longer list, each name comes three times.
   expect_plain_forms_to_change_nothing(List.filled(each(1, 3), names).flat_map(part => copy part), [
     "", "a", "B", "aB", "a’", "“1", "a—B", "1", "45", "145", "145:1",
   ])
@@ -433,39 +407,37 @@ test "no other character passes for a quote or a dash" {
   others = every_char_where(char => Int(char) < 0x2_0000)
     .map(char => "{char}")
     .filter(char => not `'"-‘’“”‐‑–—`.contains(char))
-  var picker = Picker.new([Marker { frame: 0, name: others.join("") }])
-  picker.search(each("'", `"`, "-"))
-  expect picker.rows.is_empty()
+  expect after_typing(each("'", `"`, "-"), list_of([others.join("")])).rows.is_empty()
 }
 
-fn landing_label(typed: Str, list: Str) -> Text? {
-  after_typing(typed, list).destination().map(frame => "{timecode.label_of(frame)}")
+fn landing_label(typed: Str, list: MarkerList) -> Text? {
+  after_typing(typed, list).jump.map(frame => "{timecode.label_of(frame)}")
 }
 
 test "a timecode with no hours takes the earliest hour that's inside the timeline" {
-  expect rows_for(each("10203", "010203", "1:2:3"), broadcast)[0] == "Music in"
+  expect after_typing(each("10203", "010203", "1:2:3"), broadcast).names[0] == "Music in"
   expect landing_label("583000", broadcast) == "00:58:30;00"
   expect landing_label("0", broadcast) == "01:00:00;00"
   expect landing_label(each("273000", "1273000"), broadcast) == "01:27:30;00"
-  expect landing_label("0", "start 09:00:00;00") == "09:00:00;00"
-  expect landing_label("0", "start 22:00:00;01") == "23:00:00;00"
-  expect rows_for("0", "start 23:00:00;01") == ["outside"]
+  expect landing_label("0", parse("start 09:00:00;00")) == "09:00:00;00"
+  expect landing_label("0", parse("start 22:00:00;01")) == "23:00:00;00"
+  expect after_typing("0", parse("start 23:00:00;01")).names == ["outside"]
 }
 
 test "the hour is chosen after snapping" {
-  expect landing_label("590000", "start 00:59:00;02") == "00:59:00;02"
-  expect landing_label("585929", "start 00:59:00;02") == "01:58:59;29"
-  expect rows_for("590000", "end 00:58:59;29") == ["outside"]
+  expect landing_label("590000", parse("start 00:59:00;02")) == "00:59:00;02"
+  expect landing_label("585929", parse("start 00:59:00;02")) == "01:58:59;29"
+  expect after_typing("590000", parse("end 00:58:59;29")).names == ["outside"]
 }
 
 test "a timecode that can't land inside is refused, and typed hours are kept" {
-  expect rows_for(each("273001", "582929", "1273001"), broadcast) == ["outside"]
-  expect rows_for(each("0010203", ".1.2.3"), broadcast) == ["outside", "Music in"]
-  expect rows_for(each("10275", "2010275"), broadcast) == ["refused frames"]
+  expect after_typing(each("273001", "582929", "1273001"), broadcast).names == ["outside"]
+  expect after_typing(each("0010203", ".1.2.3"), broadcast).names == ["outside", "Music in"]
+  expect after_typing(each("10275", "2010275"), broadcast).names == ["refused frames"]
 }
 
 test "the rows below a timecode, and what's lit, go by the typed digits and not the hour taken" {
-  list = "start 01:00:00;00\n01:01:02;03 Here\n02:01:02;03 Later"
+  list = parse("start 01:00:00;00\n01:01:02;03 Here\n02:01:02;03 Later")
   expect after_typing("10203", list).rows is [:marker(here), :marker(later)]
     and here.lit_in_label == [4, 6, 7, 9, 10]
     and later.marker.name == "Later"
@@ -497,11 +469,13 @@ test "a timecode lands on the timeline's first frame that has its fields, or els
 }
 
 test "a step's row comes first, and a marker that's named like it is listed below" {
-  expect rows_for("+3", broadcast, at: 2698) == ["frame 107895", "+3"]
-  expect rows_for("+100000", broadcast, at: 2698) == ["Act 2"]
-  expect rows_for("+3", broadcast, at: 52_146) == ["outside", "+3"]
-  expect rows_for("+45", "00:00:01;00 Gain +45", at: 0) == ["refused frames", "Gain +45"]
-  expect rows_for("-102:03", "00:00:01;00 A–102:03", at: 0) == ["refused shape", "A–102:03"]
+  expect after_typing("+3", broadcast, at: 2698).names == ["frame 107895", "+3"]
+  expect after_typing("+100000", broadcast, at: 2698).names == ["Act 2"]
+  expect after_typing("+3", broadcast, at: 52_146).names == ["outside", "+3"]
+  expect after_typing("+45", parse("00:00:01;00 Gain +45"), at: 0).names
+    == ["refused frames", "Gain +45"]
+  expect after_typing("-102:03", parse("00:00:01;00 A–102:03"), at: 0).names
+    == ["refused shape", "A–102:03"]
 }
 
 test "a marker that a step lands on is listed once with nothing lit, even if it's named like it" {
@@ -511,20 +485,20 @@ test "a marker that a step lands on is listed once with nothing lit, even if it'
 }
 
 test "a sign makes a name without a playhead, or without a timecode directly after it" {
-  expect rows_for("+3", broadcast) == ["+3"]
-  expect rows_for(each("+", "+ 3"), broadcast, at: 2698) == ["+3"]
+  expect after_typing("+3", broadcast).names == ["+3"]
+  expect after_typing(each("+", "+ 3"), broadcast, at: 2698).names == ["+3"]
 }
 
 test "any dash that counts as a plain one steps back, whatever is unseen around it" {
   dash = each("-", "\u{2010}", "\u{2011}", "–", "—")
-  expect after_typing(each("{dash}10", " \u{200e}{dash}\u{200e}10 "), at: 25).destination() == 15
+  expect after_typing(each("{dash}10", " \u{200e}{dash}\u{200e}10 "), reel, at: 25).jump == 15
 }
 
 test "a step that leaves the day is refused, and doesn't wrap around midnight" {
-  expect rows_for("-1", "", at: 0) == ["outside"]
-  expect rows_for("+1", "", at: timecode.last_frame) == ["outside"]
-  expect after_typing("+23595929", "", at: 0).destination() == timecode.last_frame
-  expect rows_for("+24000000", "", at: 0) == ["refused hours"]
+  expect after_typing("-1", parse(""), at: 0).names == ["outside"]
+  expect after_typing("+1", parse(""), at: timecode.last_frame).names == ["outside"]
+  expect after_typing("+23595929", parse(""), at: 0).jump == timecode.last_frame
+  expect after_typing("+24000000", parse(""), at: 0).names == ["refused hours"]
 }
 
 test "below a step come the other markers that its text finds without a playhead" (
@@ -532,12 +506,8 @@ test "below a step come the other markers that its text finds without a playhead
   from: u8,
 ) {
   prefix = each("", "-")
-  var list = List<Marker>()
-  for index, name in drawn.first_items(20) {
-    written = name.first_items(4).map(piece => piece.written).join("")
-    list.push(Marker { frame: index / 3, name: prefix + written })
-  }
-
+  names = drawn.first_items(20).map(name => prefix + written_out(name.first_items(4)))
+  list = list_of(names, index => index / 3).markers
   var stepping = Picker.new(list, playhead: from % 8), naming = Picker.new(list)
   for text in ["-1", "-45", "-145:1"] {
     stepping.search(text)
@@ -578,17 +548,6 @@ test "a step is never cut short, and the opposite step comes back" (frames: [Fra
   }
 }
 
-// The number that each row would print, from the top down.
-fn numbers_for(typed: Str, list: Str, pre_roll: PreRoll, at: Int? = none) -> List<Int?> {
-  var picker = after_typing(typed, list, at, pre_roll), numbers = List<Int?>()
-  for row in 0..picker.rows.size {
-    picker.select(row)
-    numbers.push(picker.destination().map(frame => frame - picker.timeline.start))
-  }
-
-  numbers
-}
-
 test "a marker lands a pre-roll early, and skipped labels don't count" {
   (pre_roll, number, label) = each(
     (0, 4559, "01:01:02;03"),
@@ -597,18 +556,22 @@ test "a marker lands a pre-roll early, and skipped labels don't count" {
     (62, 4497, "01:00:59;29"),
     (1800, 2759, "01:00:02;01"),
   )
-  expect numbers_for("music", broadcast, pre_roll) == [number]
-  expect after_typing("music", broadcast, pre_roll: pre_roll).destination() is some(frame)
+  expect after_typing("music", broadcast, pre_roll: pre_roll).numbers == [number]
+  expect after_typing("music", broadcast, pre_roll: pre_roll).jump is some(frame)
     and "{timecode.label_of(frame)}" == label
 }
 
 test "a pre-roll stops at the timeline's start" {
-  expect numbers_for("", broadcast, 60) == [0, 2638, 4499, 20_620, 24_218, 51_190]
+  expect after_typing("", broadcast, pre_roll: 60).numbers
+    == [0, 2638, 4499, 20_620, 24_218, 51_190]
 
   markers_near_start = "00:00:00;00\n00:00:00;01\n00:00:01;29\n00:00:02;00\n00:00:02;01"
   later = "start 01:00:00;00\n" + markers_near_start.replace("00:00:0", "01:00:0")
-  expect numbers_for("", each(copy markers_near_start, copy later), 60) == [0, 0, 0, 0, 1]
-  expect numbers_for("", "start 01:00:00;00\nend 01:00:00;00\n01:00:00;00", 1800) == [0]
+  expect after_typing("", parse(each(copy markers_near_start, copy later)), pre_roll: 60).numbers
+    == [0, 0, 0, 0, 1]
+
+  one_frame = parse("start 01:00:00;00\nend 01:00:00;00\n01:00:00;00")
+  expect after_typing("", one_frame, pre_roll: 1800).numbers == [0]
 }
 
 test "a typed timecode or step lands on its own frame with a pre-roll, even if a marker is there" {
@@ -621,32 +584,28 @@ test "a typed timecode or step lands on its own frame with a pre-roll, even if a
     ("+0", 2698),
     ("+100000", 20_680),
   )
-  expect numbers_for(typed, broadcast, 60, at: 2698)[0] == number
+  expect after_typing(typed, broadcast, at: 2698, pre_roll: 60).numbers[0] == number
 }
 
 test "the markers below a timecode, a step or a refusal have the pre-roll" {
-  expect numbers_for("725", reel, 60) == [235, 111_663]
-  expect numbers_for("10203", reel, 60) == [1861, 1801, 53_886]
-  expect numbers_for("45", reel, 60) == [none, 35_904]
-  expect numbers_for("0010203", broadcast, 60) == [none, 4499]
-  expect numbers_for("+3", broadcast, 60, at: 2698) == [2701, 24_218]
+  expect after_typing("725", reel, pre_roll: 60).numbers == [235, 111_663]
+  expect after_typing("10203", reel, pre_roll: 60).numbers == [1861, 1801, 53_886]
+  expect after_typing("45", reel, pre_roll: 60).numbers == [none, 35_904]
+  expect after_typing("0010203", broadcast, pre_roll: 60).numbers == [none, 4499]
+  expect after_typing("+3", broadcast, at: 2698, pre_roll: 60).numbers == [2701, 24_218]
 }
 
 test "with a pre-roll, a step from one marker to another and the opposite step come back" {
-  expect numbers_for("+100000", broadcast, 60, at: 2698) == [20_680]
-  expect numbers_for("-100000", broadcast, 60, at: 20_680) == [2698]
+  expect after_typing("+100000", broadcast, at: 2698, pre_roll: 60).numbers == [20_680]
+  expect after_typing("-100000", broadcast, at: 20_680, pre_roll: 60).numbers == [2698]
 }
 
 test "a pre-roll changes no row and no light, whatever the names and the text" (
   drawn: List<List<Piece>>,
   pre_roll: PreRoll,
 ) {
-  var list = List<Marker>()
-  for index, name in drawn.first_items(10) {
-    written = name.first_items(4).map(piece => piece.written).join("")
-    list.push(Marker { frame: index / 2 * 31, name: written })
-  }
-
+  names = drawn.first_items(10).map(name => written_out(name.first_items(4)))
+  list = list_of(names, index => index / 2 * 31).markers
   var early = Picker.new(list, playhead: 32, pre_roll: pre_roll)
   var usual = Picker.new(list, playhead: 32)
   for text in ["", "a", "B a", "0", "1", "101", "45", "145:1", "-1", "-45"] {
@@ -656,46 +615,35 @@ test "a pre-roll changes no row and no light, whatever the names and the text" (
   }
 }
 
-// Puts the names ten seconds apart, at 300, 600 and so on.
-fn list_of(names: [Str]) -> Text {
-  var list = ""
-  for index, name in names { list.add("{timecode.label_of(300 * (index + 1))} {name}\n") }
-  list
-}
-
-fn jump_among(names: [Str], typed: Str) -> FrameNumber? {
-  after_typing(typed, list_of(names)).destination()
-}
-
 test "a take's number is found after a zero, which isn't lit" {
-  names = ["Take 01", "Take 10", "Take 11"]
-  picker = after_typing("take 1", list_of(names))
-  expect picker.rows.size == 3 and picker.destination() == 300
-  expect picker.rows[0] is :marker(found) and found.lit_in_name == [0, 1, 2, 3, 6]
-  expect jump_among(names, "take 10") == 600
+  list = list_of(["Take 01", "Take 10", "Take 11"])
+  outcome = after_typing("take 1", list)
+  expect outcome.rows.size == 3 and outcome.jump == 300
+  expect outcome.rows[0] is :marker(found) and found.lit_in_name == [0, 1, 2, 3, 6]
+  expect after_typing("take 10", list).jump == 600
 }
 
 test "a name with a zero before its number is still another name" {
   list = list_of(["Take 01", "Take 10", "Take 11", "Take 1"])
-  expect numbers_for("take 1", list, 0)[..2] == [1200, 300]
-  expect numbers_for("take 01", list, 0) == [300]
+  expect after_typing("take 1", list).numbers[..2] == [1200, 300]
+  expect after_typing("take 01", list).numbers == [300]
 }
 
 test "a take's number is found after a #, or after several zeros" {
-  expect jump_among(["Take #11", "Take #1 alt"], "take 1") == 600
-  expect jump_among(["Scene 010", "Scene 001B"], "sc 1") == 600
+  expect after_typing("take 1", list_of(["Take #11", "Take #1 alt"])).jump == 600
+  expect after_typing("sc 1", list_of(["Scene 010", "Scene 001B"])).jump == 600
 }
 
 test "a slash doesn't make a name a worse match" {
-  expect jump_among(["Music in (L/R)", "Musical interlude"], "music in") == 300
-  expect jump_among(["INT/EXT car", "Interior kitchen night"], "int") == 300
+  expect after_typing("music in", list_of(["Music in (L/R)", "Musical interlude"])).jump == 300
+  expect after_typing("int", list_of(["INT/EXT car", "Interior kitchen night"])).jump == 300
 }
 
 test "a slash and a plus don't find each other" {
   list = list_of(["Music in (L/R)", "Musical interlude"])
   expect after_typing("l/r", list).rows is [:marker(found)] and found.lit_in_name == [10, 11, 12]
-  expect rows_for("l+r", list).is_empty()
-  expect rows_for("l/r", list_of(["Music in (L+R)"])).is_empty()
+  expect after_typing("l+r", list).names.is_empty()
+  expect after_typing("l/r", list_of(["Music in (L+R)"])).names.is_empty()
 }
 
 // Each name is a few of the parts. Few parts make matches and ties common.
@@ -705,14 +653,12 @@ fn names_from(drawn: [List<u8>], parts: [Str]) -> List<Text> {
   })
 }
 
-// Which of the names are listed, from the top down, and where Enter leads.
-fn outcome(names: [Text], typed: Str) -> (List<FrameNumber?>, FrameNumber?) {
-  var list = List<Marker>()
-  for index, name in names { list.push(Marker { frame: index, name }) }
-
-  var picker = Picker.new(list, playhead: 100)
-  picker.search(typed)
-  (picker.rows.map(row => row.own_frame()), picker.destination())
+// The two lists have the same rows in the same places, and Enter leads to the same one. Their
+// frames count up from 0, so that a short timecode lands on a marker.
+fn expect_to_rank_alike(names: [Text], others: [Text], typed: Str) {
+  one = after_typing(typed, list_of(names, index => index), at: 100)
+  other = after_typing(typed, list_of(others, index => index), at: 100)
+  expect one.numbers == other.numbers and one.jump == other.jump
 }
 
 test "with neither sign typed, a name ranks as it would with a plus for each slash" (
@@ -722,22 +668,23 @@ test "with neither sign typed, a name ranks as it would with a plus for each sla
 
   // These are names, a timecode, two that are refused, and a step.
   for typed in ["", "a", "ab", "b a", "e1", "1", "45", "145:", "-1"] {
-    expect outcome(names, typed) == outcome(names.map(name => name.replace("/", "+")), typed)
+    expect_to_rank_alike(names, names.map(name => name.replace("/", "+")), typed)
   }
 }
 
 test "a typed slash or plus finds just the names that have it" (drawn: List<List<u8>>) {
   names = names_from(drawn, ["a", " ", "/", "+"])
   signs = each("/", "+", "/ +")
-  (listed, _) = outcome(names, signs)
+  listed = after_typing(signs, list_of(names, index => index), at: 100).frames
   for index, name in names {
     expect listed.has(FrameNumber(index)) == signs.words().all(sign => name.contains(sign))
   }
 }
 
 test "a capital inside a word doesn't choose between two names" {
-  expect jump_among(["Voiceover", "VoiceOver"], each("Voiceover", "VoiceOver")) == 300
-  expect jump_among(["Youtube cut", "YouTube cut"], "tube") == 300
+  typed = each("Voiceover", "VoiceOver")
+  expect after_typing(typed, list_of(["Voiceover", "VoiceOver"])).jump == 300
+  expect after_typing("tube", list_of(["Youtube cut", "YouTube cut"])).jump == 300
 }
 
 // Each of the bits says whether a character becomes a capital.
@@ -761,7 +708,7 @@ test "changing the case of the names' letters changes no row's place and no jump
   for index, name in names { changed.push(recased(name, bits[index])) }
 
   for typed in names + ["", "a", "B", "ab", "b a", "be", "иⱥ", "b/", "1", "45", "145:", "-1"] {
-    expect outcome(changed, typed) == outcome(names, typed)
+    expect_to_rank_alike(names, changed, typed)
   }
 }
 
@@ -772,18 +719,18 @@ test "two names that differ in the case of any one letter go in timeline order" 
     // This one is an accent, though its capital is a letter.
     if one == '\u{345}' or other == '\u{345}' { continue }
 
-    names = ["a{one}b45", "a{other}b45"]
+    list = list_of(["a{one}b45", "a{other}b45"])
     for typed in ["a", "{one}", "b", "45", "a{one}", "a{other}b45"] {
-      expect outcome(names, typed).0.last_items(2) == [0, 1]
+      expect after_typing(typed, list).numbers.last_items(2) == [300, 600]
     }
   }
 }
 
 test "a name's length is counted in characters, however they're encoded" {
-  expect jump_among(["Interview Иван", "Interview Robert"], "interview") == 300
+  expect after_typing("interview", list_of(["Interview Иван", "Interview Robert"])).jump == 300
   zoe = each("Interview Zoë", "Interview Zoe\u{308}")
-  expect jump_among([zoe, "Interview Tom"], "interview") == 300
-  expect jump_among(["Interview Tom", zoe], "interview") == 300
+  expect after_typing("interview", list_of([zoe, "Interview Tom"])).jump == 300
+  expect after_typing("interview", list_of(["Interview Tom", zoe])).jump == 300
 }
 
 test "names that match equally well go by how many characters are seen, and then by frame" (
@@ -797,9 +744,9 @@ test "names that match equally well go by how many characters are seen, and then
     .sorted_by(index => min(drawn[index].size, 6))
 
   // These have the names in the group of words that are begun, and in the last group.
-  expect outcome(names, each("cut", "ut")).0 == expected.map(frame => some(frame))
+  expect after_typing(each("cut", "ut"), list_of(names, index => index)).frames == expected
 }
 
 test "an accent that's typed alone is as good as nothing, so the list stays in timeline order" {
-  expect rows_for("\u{301}", list_of(["Titles", "End"])) == ["Titles", "End"]
+  expect after_typing("\u{301}", list_of(["Titles", "End"])).names == ["Titles", "End"]
 }

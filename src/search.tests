@@ -1,3 +1,5 @@
+import ./typing { list_of }
+
 const reel = """
   00:00:10;00 Print master
   00:01:02;03 Interview with Zoë
@@ -95,7 +97,6 @@ test "a name is listed once if it has the typed letters in order, and they're li
   }
 }
 
-// The matcher uses other code for a list of 256 names or more, and for a name that isn't ASCII.
 test "in a long list, every match is listed once, even if names and frames repeat" {
   list = List.filled_by(1000, n => {
     Marker { frame: n / 4, name: "{["Shot", "Zoë's shot"][n / 2 % 2]} {n / 8}" }
@@ -216,8 +217,7 @@ test "the fuzzy matches are listed once each, in groups, and keep their order in
   typed = [first] + more.first_items(2)
   spelled = drawn.first_items(20).map(name => copy name.first_items(5)) + [typed.reversed(), typed]
   names = spelled.map(name => write_out(name, gap))
-  var list = List<Marker>()
-  for index, name in names { list.push(Marker { frame: index, name }) }
+  list = list_of(names, index => index).markers
 
   query = fuzzy.query(unicode.lower_simple(write_out(typed, " ")))
   var ranks = List<(Int, Int, Size)>()
