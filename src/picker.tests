@@ -1,5 +1,6 @@
 import ./helpers
 import ./markers { MarkerList, parse }
+import ./samples { Piece, leaves_no_trace, names_from, takes, with_plain_forms, written_out }
 import ./typing { after_typing, list_of }
 
 const broadcast = parse(helpers.broadcast)
@@ -80,60 +81,10 @@ test "no typed text or marker name makes the search panic" (list: List<Marker>, 
   expect picker.typed == typed
 }
 
-const takes = parse("""
-  00:00:10;00 Scene 1 take 2
-  00:00:20;00 Scene 2 take 11
-  00:00:30;00 Scene 2 take 1
-  00:00:40;00 Scene 21 take 1
-  00:00:50;00 Scene 21 take 2
-  00:01:00;02 Scene 3, take 4: best, use this one
-  00:01:10;00 Scene 4 take 3
-  """)
-
-test "a whole name leads to its marker, and the other matches are still listed" {
-  expect after_typing("Scene 2 take 1", takes).jump == 900
-  expect after_typing("Scene 2 take 1", takes).frames.sorted() == [300, 600, 900, 1200, 1500]
-}
-
-test "a whole name may differ in case and spacing, and all of its words are lit" {
-  outcome = after_typing("SCENE  21 take 2", takes)
-  expect outcome.jump == 1500
-  expect outcome.rows[0] is :marker(found)
-    and found.lit_in_name == [0, 1, 2, 3, 4, 6, 7, 9, 10, 11, 12, 14]
-}
-
-test "of two names that differ only in their marks, each leads to its own marker" {
-  // After the first pair, these are: bus and pass, tomorrow and total, and rice and news.
-  (first, second) = each(("Resume", "Résumé"), ("バス", "パス"), ("कल", "कुल"), ("ข้าว", "ข่าว"))
-  list = parse("00:00:01;00 {first}\n00:00:02;00 {second}")
-  expect after_typing(first, list).names == [first, second]
-  expect after_typing(second, list).names == [second, first]
-}
-
-test "a name with the typed accents comes first, whatever its case or how they're encoded" {
-  list = parse("00:00:01;00 Résumés\n00:00:02;00 Resume\n00:00:03;00 Re\u{301}sume\u{301}")
-  expect after_typing(each("résumé", "RÉSUMÉ"), list).names
-    == ["Re\u{301}sume\u{301}", "Resume", "Résumés"]
-}
-
 test "a name is reached as it looks, though it has a no-break space or an invisible mark" {
   name = each("Scene\u{a0}2 take 1", "\u{200e}Scene 2 take 1")
   list = parse("00:00:01;00 Scene 1 take 2\n00:00:02;00 {name}")
   expect after_typing("Scene 2 take 1", list).jump == 60
-}
-
-test "a joiner or a flag's tags change how a name is drawn, so they tell two names apart" {
-  // These are "names of" and "a letter" in Persian, and the flags of England and Wales.
-  (first, second) = each(
-    ("نامهای", "نامه\u{200c}ای"),
-    (
-      "🏴\u{e0067}\u{e0062}\u{e0065}\u{e006e}\u{e0067}\u{e007f}",
-      "🏴\u{e0067}\u{e0062}\u{e0077}\u{e006c}\u{e0073}\u{e007f}",
-    ),
-  )
-  list = parse("00:00:01;00 {first}\n00:00:02;00 {second}")
-  expect after_typing(first, list).names[0] == first
-    and after_typing(second, list).names[0] == second
 }
 
 test "a wide space, as a Japanese keyboard types, parts words too" {
@@ -185,60 +136,6 @@ test "names that match equally well and are as long go in timeline order, and th
   expect after_typing(each("", "take", "ake"), list).names == ["Take C", "Take B", "Take A"]
 }
 
-fn leaves_no_trace(char: Char) -> Bool {
-  is_joiner = char is '\u{200c}' | '\u{200d}'
-  is_tag = char is '\u{e0020}'..='\u{e007f}'
-  unicode.is_default_ignorable(char) and not is_joiner and not is_tag
-}
-
-// What a reader can tell two names apart by, other than case and the style of quotes and dashes.
-fn as_read(name: Str) -> List<Text> {
-  visible = with_plain_forms(name).chars.filter(char => not leaves_no_trace(char))
-  unicode.words(visible.map(char => "{char}").join(""))
-    .map(word => unicode.nfd(unicode.fold_full(word)))
-}
-
-// Types each marker's name in turn.
-fn expect_names_lead_to_their_markers(names: [Text]) {
-  var picker = Picker.new(list_of(names, index => index).markers)
-  for name in names {
-    picker.search(name)
-    if as_read(name).is_empty() or picker.reading is not :name { continue }
-    expect picker.destination() is some(frame) and as_read(names[frame]) == as_read(name)
-  }
-}
-
-// The fuzzy matcher's time grows as a name's length times the typed text's.
-type ShortText = Text where it.size <= 40
-
-test "a whole name leads to a marker with that name, whatever the others are called" (
-  words: List<ShortText>,
-  drawn: List<List<u8>>,
-) {
-  // Names that are made of the same few words are the easiest to mix up.
-  vocabulary = words.first_items(3).map(word => "{word}") + ["1", "11", "take"]
-  expect_names_lead_to_their_markers(drawn.first_items(20).map(choices => {
-    choices.first_items(4).map(choice => copy vocabulary[choice % vocabulary.size]).join(" ")
-  }))
-}
-
-test "every scene and take is reached by its name" {
-  expect_names_lead_to_their_markers([1, 2, 11, 12, 21].flat_map(scene => {
-    [1, 2, 11, 12].map(number => "Scene {scene} take {number}")
-  }))
-}
-
-test "a name with any mark and the same name without it each lead to their own marker" {
-  for code in 0x80..0x2_0000 {
-    char = Char.of(u32(code)) else continue
-    if unicode.category(char) is :nonspacing_mark {
-      expect_names_lead_to_their_markers(["Ta{char}ke", "Take", "Tak{char}e"])
-    } else if unicode.nfd("{char}").chars.first() is some(bare) and bare != char {
-      expect_names_lead_to_their_markers(["Ta{char}ke", "Ta{bare}ke"])
-    }
-  }
-}
-
 fn every_char_where(is_wanted: fn(Char) -> Bool) -> List<Char> {
   var chars = List<Char>()
   for code in 0..0xf_0000 {
@@ -270,18 +167,6 @@ test "no invisible character changes where a name or a timecode leads" {
   for unseen in every_char_where(leaves_no_trace) {
     expect_to_pass_for_its_name("{unseen}Sce{unseen}ne 2{unseen} {unseen} take 1")
     expect after_typing("{unseen} 2{unseen}1", takes).frames == [21, 1200, 1500, 600, 900]
-  }
-}
-
-// The proof that a whole name comes first needs the matcher to find that name.
-test "a whole name is found whatever character is in it" {
-  set_time_limit(120s)
-  for code in 0x21..0x2_0000 {
-    char = Char.of(u32(code)) else continue
-    name = "Ta{char}Ke"
-    var picker = Picker.new([Marker { frame: 0, name: "{name}s" }, Marker { frame: 1, name }])
-    picker.search(name)
-    expect picker.destination() == 1
   }
 }
 
@@ -317,38 +202,6 @@ test "the name with the typed accent comes first, whatever its quote" {
 
 test "names that differ only in a quote go in timeline order, whichever is typed" {
   expect_among_pasted_names(each("don't cut", "don’t cut"), [2398, 2698])
-}
-
-// What names are made of in the tests below. Digits bring up the rows below a timecode.
-table Piece    | written: Str | plain: Str {
-  left_single  | "\u{2018}"   | "'"
-  right_single | "\u{2019}"   | "'"
-  left_double  | "\u{201c}"   | `"`
-  right_double | "\u{201d}"   | `"`
-  hyphen       | "\u{2010}"   | "-"
-  no_break     | "\u{2011}"   | "-"
-  en_dash      | "\u{2013}"   | "-"
-  em_dash      | "\u{2014}"   | "-"
-  apostrophe   | "'"          | "'"
-  quote        | `"`          | `"`
-  minus        | "-"          | "-"
-  a            | "a"          | "a"
-  b            | "B"          | "B"
-  accented_a   | "á"          | "á"
-  accent       | "\u{301}"    | "\u{301}"
-  invisible    | "\u{200e}"   | "\u{200e}"
-  space        | " "          | " "
-  one          | "1"          | "1"
-  forty_five   | "45"         | "45"
-  long_field   | "145:1"      | "145:1"
-}
-
-fn written_out(pieces: [Piece]) -> Text { pieces.map(piece => piece.written).join("") }
-
-fn with_plain_forms(text: Str) -> Text {
-  var plain = copy text
-  for piece in Piece.all { plain = plain.replace(piece.written, piece.plain) }
-  plain
 }
 
 // A row, with its name in plain forms, and its lit characters counted as characters.
@@ -644,13 +497,6 @@ test "a slash and a plus don't find each other" {
   expect after_typing("l/r", list).rows is [:marker(found)] and found.lit_in_name == [10, 11, 12]
   expect after_typing("l+r", list).names.is_empty()
   expect after_typing("l/r", list_of(["Music in (L+R)"])).names.is_empty()
-}
-
-// Each name is a few of the parts. Few parts make matches and ties common.
-fn names_from(drawn: [List<u8>], parts: [Str]) -> List<Text> {
-  drawn.first_items(10).map(name => {
-    name.first_items(6).map(choice => copy parts[choice % parts.size]).join("")
-  })
 }
 
 // The two lists have the same rows in the same places, and Enter leads to the same one. Their
