@@ -4,7 +4,7 @@ import ./markers { Marker, parse }
 import ./picker { Picker, Row }
 import ./samples { Piece, leaves_no_trace, names_from, takes, with_plain_forms, written_out }
 import ./typing { after_typing, list_of }
-import ./timecode
+import ./timecode { FrameNumber }
 
 // Spaces and invisible characters
 
@@ -67,7 +67,7 @@ const pasted_names = parse("""
   """)
 
 // Enter has to lead to the first of the frames.
-fn expect_among_pasted_names(typed: Str, frames: [timecode.FrameNumber]) {
+fn expect_among_pasted_names(typed: Str, frames: [FrameNumber]) {
   outcome = after_typing(typed, pasted_names)
   expect outcome.frames == frames and outcome.jump == frames[0]
 }
@@ -232,6 +232,6 @@ test "a typed slash or plus finds just the names that have it" (drawn: List<List
   signs = each("/", "+", "/ +")
   listed = after_typing(signs, list_of(names, index => index), at: 100).frames
   for index, name in names {
-    expect listed.has(timecode.FrameNumber(index)) == signs.words().all(sign => name.contains(sign))
+    expect listed.has(FrameNumber(index)) == signs.words().all(sign => name.contains(sign))
   }
 }

@@ -1,6 +1,6 @@
 import ./helpers
 import ./markers { MarkerList, parse }
-import ./samples { Piece, leaves_no_trace, names_from, takes, with_plain_forms, written_out }
+import ./samples { Piece, written_out }
 import ./typing { after_typing, list_of }
 
 const broadcast = parse(helpers.broadcast)
@@ -14,20 +14,32 @@ const reel = parse("""
   01:02:07;25 Credits
   """)
 
+// Typing and selecting
+
 test "a new picker lists every marker, and selects the first" {
   picker = Picker.new(reel.markers)
   expect picker.rows.size == 6 and picker.destination() == 1800
-}
-
-test "with nothing typed, a marker that has no name stays in its place" {
-  expect after_typing(each("", " "), parse("00:00:01;00 Titles\n00:00:02;00")).names
-    == ["Titles", ""]
 }
 
 test "a name leads to its marker, and one that matches nothing leads nowhere" {
   expect after_typing("music", reel).jump == 1861
   expect after_typing("zzz", reel).names.is_empty() and after_typing("zzz", reel).jump is none
 }
+
+test "typing selects the first row again" {
+  var picker = Picker.new(reel.markers)
+  picker.select(5)
+  picker.search("t")
+  expect picker.selected == 0
+}
+
+test "no typed text or marker name makes the search panic" (list: List<Marker>, typed: Text) {
+  var picker = Picker.new(list)
+  picker.search(typed)
+  expect picker.typed == typed
+}
+
+// Timecodes
 
 test "the markers at a typed timecode come first, once each" {
   expect after_typing(each("10203", " 10203 "), reel).names
@@ -54,18 +66,6 @@ test "a refused timecode leads nowhere, but a marker that matches it can still b
   expect outcome.jump is none and outcome.numbers == [none, 35_964]
 }
 
-test "a name is matched by the text as it was typed, even if that reads as a timecode" {
-  outcome = after_typing("1.2", parse("00:00:00;00 Scene 1.2"))
-  expect outcome.rows is [:frame(32), :marker(found)] and found.lit_in_name == [6, 7, 8]
-}
-
-test "typing selects the first row again" {
-  var picker = Picker.new(reel.markers)
-  picker.select(5)
-  picker.search("t")
-  expect picker.selected == 0
-}
-
 test "typing a frame's label leads to that frame, whatever the markers are" (
   list: List<Marker>,
   frame: FrameNumber,
@@ -75,56 +75,7 @@ test "typing a frame's label leads to that frame, whatever the markers are" (
   expect picker.destination() == frame
 }
 
-test "no typed text or marker name makes the search panic" (list: List<Marker>, typed: Text) {
-  var picker = Picker.new(list)
-  picker.search(typed)
-  expect picker.typed == typed
-}
-
-test "a name whose words begin with the typed ones, in order, comes before other matches" {
-  expect after_typing("sc 2 t 1", takes).jump == 900
-  expect after_typing("scene 3 take 4", takes).frames == [1800, 2098]
-  expect after_typing("take 1", takes).frames == [900, 1200, 300, 600, 1500]
-}
-
-test "words that no name has in order still match" {
-  expect after_typing("take 3 scene 4", takes).frames == [2098, 1800]
-}
-
-test "the rows below a timecode aren't ranked by their words, even if it's refused" {
-  expect after_typing("21", takes).frames == [21, 1200, 1500, 600, 900]
-  expect after_typing("102:03", parse("00:00:01;00 Slate 102:03\n00:00:02;00 102:034")).names
-    == ["refused shape", "102:034", "Slate 102:03"]
-}
-
-test "rows below a timecode that match equally well go in timeline order, and not shortest first" {
-  // These are a frame, a field that's out of range, and a field that's too long.
-  typed = each("21", "45", "102:03")
-  list = parse("""
-    00:00:09;00 Slate {typed}
-    00:00:07;00 Slate {typed} pickup
-    00:00:07;00 Slate {typed} again
-    00:00:03;00 Slate {typed} from the top
-    """)
-  expect after_typing(typed, list).names[1..]
-    == [" from the top", " pickup", " again", ""].map(ending => "Slate {typed}{ending}")
-}
-
-test "timecodes that match equally well go in timeline order, whatever they're called" {
-  list = parse("00:09:07;25 A\n00:03:07;25 Zoom out\n00:06:07;25 Mid")
-  expect after_typing("725", list).names == ["frame 235", "Zoom out", "Mid", "A"]
-}
-
-test "below a timecode, a better match goes before an earlier one" {
-  list = parse("00:00:03;00 Slate 1 0 2 : 0 3\n00:00:09;00 Slate 102:03")
-  expect after_typing(each("102", "102:03"), list).names[1..]
-    == ["Slate 102:03", "Slate 1 0 2 : 0 3"]
-}
-
-test "names that match equally well and are as long go in timeline order, and then the file's" {
-  list = parse("00:00:09;00 Take A\n00:00:03;00 Take C\n00:00:03;00 Take B")
-  expect after_typing(each("", "take", "ake"), list).names == ["Take C", "Take B", "Take A"]
-}
+// The hour that a timecode takes
 
 fn landing_label(typed: Str, list: MarkerList) -> Text? {
   after_typing(typed, list).jump.map(frame => "{timecode.label_of(frame)}")
@@ -183,6 +134,8 @@ test "a timecode lands on the timeline's first frame that has its fields, or els
   picker.search(each(copy typed, typed.replace(":", "").replace(";", "")))
   expect picker.destination() == expected
 }
+
+// Steps
 
 test "a step's row comes first, and a marker that's named like it is listed below" {
   expect after_typing("+3", broadcast, at: 2698).names == ["frame 107895", "+3"]
@@ -264,6 +217,8 @@ test "a step is never cut short, and the opposite step comes back" (frames: [Fra
   }
 }
 
+// The pre-roll
+
 test "a marker lands a pre-roll early, and skipped labels don't count" {
   (pre_roll, number, label) = each(
     (0, 4559, "01:01:02;03"),
@@ -329,48 +284,4 @@ test "a pre-roll changes no row and no light, whatever the names and the text" (
     usual.search(text)
     expect early.rows == usual.rows and early.reading == usual.reading
   }
-}
-
-test "a take's number is found after a zero, which isn't lit" {
-  list = list_of(["Take 01", "Take 10", "Take 11"])
-  outcome = after_typing("take 1", list)
-  expect outcome.rows.size == 3 and outcome.jump == 300
-  expect outcome.rows[0] is :marker(found) and found.lit_in_name == [0, 1, 2, 3, 6]
-  expect after_typing("take 10", list).jump == 600
-}
-
-test "a name with a zero before its number is still another name" {
-  list = list_of(["Take 01", "Take 10", "Take 11", "Take 1"])
-  expect after_typing("take 1", list).numbers[..2] == [1200, 300]
-  expect after_typing("take 01", list).numbers == [300]
-}
-
-test "a take's number is found after a #, or after several zeros" {
-  expect after_typing("take 1", list_of(["Take #11", "Take #1 alt"])).jump == 600
-  expect after_typing("sc 1", list_of(["Scene 010", "Scene 001B"])).jump == 600
-}
-
-test "a name's length is counted in characters, however they're encoded" {
-  expect after_typing("interview", list_of(["Interview Иван", "Interview Robert"])).jump == 300
-  zoe = each("Interview Zoë", "Interview Zoe\u{308}")
-  expect after_typing("interview", list_of([zoe, "Interview Tom"])).jump == 300
-  expect after_typing("interview", list_of(["Interview Tom", zoe])).jump == 300
-}
-
-test "names that match equally well go by how many characters are seen, and then by frame" (
-  drawn: List<List<u8>>,
-) {
-  // Each of these is seen as one character, and none of them is typed.
-  characters = "x ë e\u{308} И 港 \u{1112}\u{1161} कु 🇫🇷 👩\u{200d}🎤 — x\u{200e} \u{ad}x"
-  names = names_from(drawn, characters.words().list()).map(ending => "Cut {ending}.")
-  expected = List
-    .filled_by(names.size, index => FrameNumber(index))
-    .sorted_by(index => min(drawn[index].size, 6))
-
-  // These have the names in the group of words that are begun, and in the last group.
-  expect after_typing(each("cut", "ut"), list_of(names, index => index)).frames == expected
-}
-
-test "an accent that's typed alone is as good as nothing, so the list stays in timeline order" {
-  expect after_typing("\u{301}", list_of(["Titles", "End"])).names == ["Titles", "End"]
 }

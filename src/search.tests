@@ -1,4 +1,6 @@
-import ./typing { list_of }
+import ./markers { parse }
+import ./samples { names_from, takes }
+import ./typing { after_typing, list_of }
 
 const reel = """
   00:00:10;00 Print master
@@ -23,39 +25,10 @@ fn describe(found: Match) -> Text {
   "{label} {bracketed(found.marker.name, found.lit_in_name)}"
 }
 
-fn named(typed: Str) -> List<Text> { by_name(markers.parse(reel).markers, typed).map(describe) }
+fn named(typed: Str) -> List<Text> { by_name(parse(reel).markers, typed).map(describe) }
 
 fn numbered(digits: Str) -> List<Text> {
-  by_timecode(markers.parse(reel).markers, digits, digits).map(describe)
-}
-
-test "with nothing typed, every marker is listed in order" { expect named("").join("\n") == reel }
-
-test "the start of a word ranks first, and then a shorter name, in either case" {
-  expect named(each("int", "INT"))
-    == ["00:10:02;03 [Int]ro", "00:01:02;03 [Int]erview with Zoë", "00:00:10;00 Pr[int] master"]
-}
-
-test "words match in any order, and accents are ignored" {
-  expect named("zoe int") == ["00:01:02;03 [Int]erview with [Zoë]"]
-  expect named("xyz").is_empty()
-}
-
-test "digits in a run rank above scattered ones" {
-  expect numbered("10203") == [
-    "00:0[1]:[02];[03] Interview with Zoë",
-    "0[1]:[02]:[03];04 Credits",
-    "00:[1]0:[02];[03] Intro",
-  ]
-}
-
-test "digits match names too" { expect numbered("12")[0] == "00:20:00;00 Take [12]" }
-
-test "an exact match lights the typed digits, but not one that snapped" {
-  marker = Marker { frame: 1800, name: "A" }
-  expect describe(exact(marker, "10002")) == "00:0[1]:[00];[02] A"
-  expect describe(exact(marker, "10000")) == "00:0[1]:[00];[0]2 A"
-  expect describe(exact(marker, "000000010002")) == "[00]:[01]:[00];[02] A"
+  by_timecode(parse(reel).markers, digits, digits).map(describe)
 }
 
 fn has_in_order(text: Str, typed: Str) -> Bool {
@@ -80,6 +53,40 @@ fn markers_from(drawn: [(FrameNumber, List<u8>)]) -> List<Marker> {
 
 fn in_order(found: [Marker]) -> List<(Int, Text)> {
   found.map(marker => (Int(marker.frame), copy marker.name)).sorted()
+}
+
+// Which names are listed, and what's lit
+
+test "with nothing typed, every marker is listed in order" { expect named("").join("\n") == reel }
+
+test "with nothing typed, a marker that has no name stays in its place" {
+  expect after_typing(each("", " "), parse("00:00:01;00 Titles\n00:00:02;00")).names
+    == ["Titles", ""]
+}
+
+test "an accent that's typed alone is as good as nothing, so the list stays in timeline order" {
+  expect after_typing("\u{301}", list_of(["Titles", "End"])).names == ["Titles", "End"]
+}
+
+test "words match in any order, and accents are ignored" {
+  expect named("zoe int") == ["00:01:02;03 [Int]erview with [Zoë]"]
+  expect named("xyz").is_empty()
+}
+
+test "words that no name has in order still match" {
+  expect after_typing("take 3 scene 4", takes).frames == [2098, 1800]
+}
+
+test "scattered letters and digits are lit in a name that isn't ASCII" {
+  list = parse("00:00:00;00 Été à Łódź 4½ 7").markers
+  expect by_name(list, "td").map(describe) == ["00:00:00;00 É[t]é à Łó[d]ź 4½ 7"]
+  expect by_timecode(list, "47", "47").map(describe) == ["00:00:00;00 Été à Łódź [4]½ [7]"]
+}
+
+test "what's lit after a dash is in its place, even where typed words share a letter" {
+  list = parse("00:00:00;00 —한글 “cut” 47").markers
+  expect by_name(list, "ut u 글 한글").map(describe) == ["00:00:00;00 —[한글] “c[ut]” 47"]
+  expect by_timecode(list, "47", "47").map(describe) == ["00:00:00;00 —한글 “cut” [47]"]
 }
 
 test "a name is listed once if it has the typed letters in order, and they're lit" (
@@ -107,37 +114,31 @@ test "in a long list, every match is listed once, even if names and frames repea
     == in_order(list.filter(marker => has_in_order(marker.name.lower_ascii(), typed)))
 }
 
-test "scattered letters and digits are lit in a name that isn't ASCII" {
-  list = markers.parse("00:00:00;00 Été à Łódź 4½ 7").markers
-  expect by_name(list, "td").map(describe) == ["00:00:00;00 É[t]é à Łó[d]ź 4½ 7"]
-  expect by_timecode(list, "47", "47").map(describe) == ["00:00:00;00 Été à Łódź [4]½ [7]"]
+// The groups of names. whole_names.tests has more on the first two.
+
+test "a name whose words begin with the typed ones, in order, comes before other matches" {
+  expect after_typing("sc 2 t 1", takes).jump == 900
+  expect after_typing("scene 3 take 4", takes).frames == [1800, 2098]
+  expect after_typing("take 1", takes).frames == [900, 1200, 300, 600, 1500]
 }
 
-test "what's lit after a dash is in its place, even where typed words share a letter" {
-  list = markers.parse("00:00:00;00 —한글 “cut” 47").markers
-  expect by_name(list, "ut u 글 한글").map(describe) == ["00:00:00;00 —[한글] “c[ut]” 47"]
-  expect by_timecode(list, "47", "47").map(describe) == ["00:00:00;00 —한글 “cut” [47]"]
+test "a take's number is found after a zero, which isn't lit" {
+  list = list_of(["Take 01", "Take 10", "Take 11"])
+  outcome = after_typing("take 1", list)
+  expect outcome.rows.size == 3 and outcome.jump == 300
+  expect outcome.rows[0] is :marker(found) and found.lit_in_name == [0, 1, 2, 3, 6]
+  expect after_typing("take 10", list).jump == 600
 }
 
-test "a marker is listed once if it has the typed digits in order, and they're lit" (
-  drawn: List<(FrameNumber, List<u8>)>,
-  keys: List<u8>,
-) {
-  list = markers_from(drawn)
-  typed = "1" + spell(keys.first_items(2), "012")
-  found = by_timecode(list, typed, typed)
-  expect in_order(found.map(hit => hit.marker)) == in_order(list.filter(marker => {
-    has_in_order("{label_of(marker.frame)}", typed) or has_in_order(marker.name, typed)
-  }))
+test "a name with a zero before its number is still another name" {
+  list = list_of(["Take 01", "Take 10", "Take 11", "Take 1"])
+  expect after_typing("take 1", list).numbers[..2] == [1200, 300]
+  expect after_typing("take 01", list).numbers == [300]
+}
 
-  for hit in found {
-    for (text, lit) in [
-      ("{label_of(hit.marker.frame)}", hit.lit_in_label),
-      (hit.marker.name, hit.lit_in_name),
-    ] {
-      expect lit_text(text, lit) == if has_in_order(text, typed) { typed } else { "" }
-    }
-  }
+test "a take's number is found after a #, or after several zeros" {
+  expect after_typing("take 1", list_of(["Take #11", "Take #1 alt"])).jump == 600
+  expect after_typing("sc 1", list_of(["Scene 010", "Scene 001B"])).jump == 600
 }
 
 // `plain` is the word without its case and accents. Many of these begin one another.
@@ -236,4 +237,112 @@ test "the fuzzy matches are listed once each, in groups, and keep their order in
   }
 
   expect by_name(list, write_out(typed, gap)) == expected
+}
+
+// The order within a group
+
+test "the start of a word ranks first, and then a shorter name, in either case" {
+  expect named(each("int", "INT"))
+    == ["00:10:02;03 [Int]ro", "00:01:02;03 [Int]erview with Zoë", "00:00:10;00 Pr[int] master"]
+}
+
+test "a name's length is counted in characters, however they're encoded" {
+  expect after_typing("interview", list_of(["Interview Иван", "Interview Robert"])).jump == 300
+  zoe = each("Interview Zoë", "Interview Zoe\u{308}")
+  expect after_typing("interview", list_of([zoe, "Interview Tom"])).jump == 300
+  expect after_typing("interview", list_of(["Interview Tom", zoe])).jump == 300
+}
+
+test "names that match equally well go by how many characters are seen, and then by frame" (
+  drawn: List<List<u8>>,
+) {
+  // Each of these is seen as one character, and none of them is typed.
+  characters = "x ë e\u{308} И 港 \u{1112}\u{1161} कु 🇫🇷 👩\u{200d}🎤 — x\u{200e} \u{ad}x"
+  names = names_from(drawn, characters.words().list()).map(ending => "Cut {ending}.")
+  expected = List
+    .filled_by(names.size, index => FrameNumber(index))
+    .sorted_by(index => min(drawn[index].size, 6))
+
+  // These have the names in the group of words that are begun, and in the last group.
+  expect after_typing(each("cut", "ut"), list_of(names, index => index)).frames == expected
+}
+
+test "names that match equally well and are as long go in timeline order, and then the file's" {
+  list = parse("00:00:09;00 Take A\n00:00:03;00 Take C\n00:00:03;00 Take B")
+  expect after_typing(each("", "take", "ake"), list).names == ["Take C", "Take B", "Take A"]
+}
+
+// The markers that a timecode finds
+
+test "digits in a run rank above scattered ones" {
+  expect numbered("10203") == [
+    "00:0[1]:[02];[03] Interview with Zoë",
+    "0[1]:[02]:[03];04 Credits",
+    "00:[1]0:[02];[03] Intro",
+  ]
+}
+
+test "digits match names too" { expect numbered("12")[0] == "00:20:00;00 Take [12]" }
+
+test "a name is matched by the text as it was typed, even if that reads as a timecode" {
+  outcome = after_typing("1.2", parse("00:00:00;00 Scene 1.2"))
+  expect outcome.rows is [:frame(32), :marker(found)] and found.lit_in_name == [6, 7, 8]
+}
+
+test "a marker is listed once if it has the typed digits in order, and they're lit" (
+  drawn: List<(FrameNumber, List<u8>)>,
+  keys: List<u8>,
+) {
+  list = markers_from(drawn)
+  typed = "1" + spell(keys.first_items(2), "012")
+  found = by_timecode(list, typed, typed)
+  expect in_order(found.map(hit => hit.marker)) == in_order(list.filter(marker => {
+    has_in_order("{label_of(marker.frame)}", typed) or has_in_order(marker.name, typed)
+  }))
+
+  for hit in found {
+    for (text, lit) in [
+      ("{label_of(hit.marker.frame)}", hit.lit_in_label),
+      (hit.marker.name, hit.lit_in_name),
+    ] {
+      expect lit_text(text, lit) == if has_in_order(text, typed) { typed } else { "" }
+    }
+  }
+}
+
+test "an exact match lights the typed digits, but not one that snapped" {
+  marker = Marker { frame: 1800, name: "A" }
+  expect describe(exact(marker, "10002")) == "00:0[1]:[00];[02] A"
+  expect describe(exact(marker, "10000")) == "00:0[1]:[00];[0]2 A"
+  expect describe(exact(marker, "000000010002")) == "[00]:[01]:[00];[02] A"
+}
+
+test "the rows below a timecode aren't ranked by their words, even if it's refused" {
+  expect after_typing("21", takes).frames == [21, 1200, 1500, 600, 900]
+  expect after_typing("102:03", parse("00:00:01;00 Slate 102:03\n00:00:02;00 102:034")).names
+    == ["refused shape", "102:034", "Slate 102:03"]
+}
+
+test "below a timecode, a better match goes before an earlier one" {
+  list = parse("00:00:03;00 Slate 1 0 2 : 0 3\n00:00:09;00 Slate 102:03")
+  expect after_typing(each("102", "102:03"), list).names[1..]
+    == ["Slate 102:03", "Slate 1 0 2 : 0 3"]
+}
+
+test "rows below a timecode that match equally well go in timeline order, and not shortest first" {
+  // These are a frame, a field that's out of range, and a field that's too long.
+  typed = each("21", "45", "102:03")
+  list = parse("""
+    00:00:09;00 Slate {typed}
+    00:00:07;00 Slate {typed} pickup
+    00:00:07;00 Slate {typed} again
+    00:00:03;00 Slate {typed} from the top
+    """)
+  expect after_typing(typed, list).names[1..]
+    == [" from the top", " pickup", " again", ""].map(ending => "Slate {typed}{ending}")
+}
+
+test "timecodes that match equally well go in timeline order, whatever they're called" {
+  list = parse("00:09:07;25 A\n00:03:07;25 Zoom out\n00:06:07;25 Mid")
+  expect after_typing("725", list).names == ["frame 235", "Zoom out", "Mid", "A"]
 }
