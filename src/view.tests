@@ -1,52 +1,9 @@
-// A Session runs the view with no terminal.
-import ./helpers { broadcast, documentary }
+import ./helpers { documentary }
 import ./helpers { backspace, ctrl_u, escape, home, left, right, undo, word_left, yank }
 import ./helpers { click, down, lines_above_list, page_down, page_up, up, wheel_down, wheel_up }
-import ./markers
-
-const reel = """
-  00:00:10;00 Print master
-  00:01:02;03 Interview with Zoe\u{308}
-  00:10:00;00 Intro
-  00:20:00;00 Take 45
-  """
-
-type Screen { app: App, session: ui.Session }
-
-fn Screen.new(
-  list: Str = reel,
-  size: (Int, Int) = (60, 11),
-  at: Int? = none,
-  pre_roll: PreRoll = 0,
-) -> Screen {
-  parsed = markers.parse(list)
-  playhead = at.map(number => parsed.timeline.frame_at(number) else panic("it's outside"))
-  Screen { app: App.new(parsed, playhead, pre_roll), session: ui.Session.new(size) }
-}
-
-// Sends the keys all at once, as a fast typist would, and returns what's then on the screen.
-fn Screen.press(edit self, keys: Str) -> tui.Frame {
-  @session.send_keys(keys)
-  @session.render((edit provider) => with ui.View = edit provider { show(edit @app) })
-}
-
-fn frame_after(keys: Str) -> tui.Frame {
-  var screen = Screen.new()
-  screen.press(keys)
-}
-
-fn jump_after(keys: Str) -> FrameNumber? {
-  var screen = Screen.new()
-  _ = screen.press(keys)
-  expect screen.session.has_quit() == (screen.app.jump is not none)
-  screen.app.jump
-}
-
-fn lit_lines(frame: tui.Frame) -> List<Text> {
-  frame.runs()
-    .map(runs => runs.filter(run => run.style.color is :yellow).map(run => copy run.text).join(""))
-    .filter(line => not line.is_empty())
-}
+import ./screen { Screen, broadcast_screen, frame_after, jump_after, reel, shots }
+import ./screen { chosen_row, drawn_rows, lit_lines }
+import ./timeline { Timeline, whole_day }
 
 test "the screen shows the ranked markers, with their timecodes and frames" {
   expect frame_after("int").text().trim_end() == """
@@ -92,7 +49,7 @@ test "a curly quote is shown as the list has it, and is lit for a straight one" 
     00:00:50;00 Title “The Keepers”
     """)
   frame = screen.press("Tom's take")
-  expect ui.highlighted_text(frame).starts_with("00:00:20;00  Tom’s take ")
+  expect chosen_row(frame) == "00:00:20;00 Tom’s take 600"
   expect lit_lines(frame) == ["Tom’stake", "Tom'stake"]
   expect lit_lines(screen.press(ctrl_u + `"the keepers"`)) == ["“TheKeepers”"]
 }
@@ -111,9 +68,7 @@ test "the rows follow the text as it's erased" {
 }
 
 test "Ctrl-U clears the text after the cursor too" {
-  var screen = Screen.new(documentary)
-  _ = screen.press("10203{left}{left}{ctrl_u}500\r")
-  expect screen.app.jump == 150
+  expect jump_after("10203{left}{left}{ctrl_u}500\r", documentary) == 150
 }
 
 test "Ctrl-U at the start of the text brings back every marker, and selects the first" {
@@ -142,7 +97,9 @@ test "text that's cleared from its end can be brought back" {
 }
 
 test "a timecode with no marker has a row, and Enter jumps to it" {
-  expect ui.highlighted_text(frame_after("100")).contains("00:00:01;00  Go to this frame")
+  frame = frame_after("100")
+  expect chosen_row(frame) == "00:00:01;00 Go to this frame 30"
+  expect drawn_rows(frame)[0].contains("00:00:01;00  Go to this frame")
   expect jump_after("100\r") == 30
 }
 
@@ -153,7 +110,7 @@ test "a skipped label says where it snaps to" {
 }
 
 test "a refused timecode says why, and Enter does nothing until a marker is chosen" {
-  expect ui.highlighted_text(frame_after("45")).trim() == "Refused: frames only go up to 29"
+  expect chosen_row(frame_after("45")) == "Refused: frames only go up to 29"
   expect jump_after("45\r") is none
   expect jump_after("45\r{down}\r") == 35_964
 }
@@ -171,6 +128,35 @@ test "a name can't send codes to the terminal" {
   expect screen.press("").text().contains("a?[2Jb?")
 }
 
+// Presses the keys and then Enter, which has to jump to the last label and the number on the chosen
+// row, or else nowhere if there's no such row or it's a refusal.
+fn expect_jump_to_chosen_row(
+  edit screen: Screen,
+  keys: Str,
+  timeline: Timeline = whole_day,
+  pre_roll: PreRoll = 0,
+) {
+  frame = screen.press(keys)
+  row = chosen_row(frame)
+  _ = screen.press("\r")
+  if row.is_empty() or row.contains("Refused") {
+    expect screen.app.jump is none
+    return
+  }
+
+  labels = row.words().filter(word => word.contains(";"))
+  expect ui.highlighted_text(frame).starts_with(labels[0])
+  expect screen.app.jump is some(jump)
+    and timeline.start <= jump <= timeline.end
+    and labels.last() == "{label_of(jump)}"
+    and row.words().last() == "{jump - timeline.start}"
+  expect if row.contains("from") {
+    pre_roll > 0 and labels is [own, landing] and landing < own
+  } else {
+    labels.size == 1
+  }
+}
+
 test "after any keys and clicks, Enter jumps to the frame on the highlighted row" (
   choices: List<u8>,
 ) {
@@ -186,56 +172,39 @@ test "after any keys and clicks, Enter jumps to the frame on the highlighted row
     _ = screen.press(keys[choice % keys.size])
   }
 
-  row = ui.highlighted_text(screen.press(""))
-  _ = screen.press("\r")
-  if row.is_empty() or row.contains("Refused") {
-    expect screen.app.jump is none
-  } else {
-    expect screen.app.jump is some(frame) and row.words().last() == "{frame}"
-  }
+  expect_jump_to_chosen_row(edit screen, "")
 }
 
 // Below the list are the border and the line of keys.
 const lines_around_list = lines_above_list + 2
 
-// Forty markers, with "Shot 7" at frame 700. The usual screen has room for five.
-fn shots() -> Text {
-  List.filled_by(40, n => "{label_of(n * 100)} Shot {n}\n").join("")
-}
-
-fn jump_among_shots(keys: Str) -> FrameNumber? {
-  var screen = Screen.new(shots())
-  _ = screen.press("{keys}\r")
-  screen.app.jump
-}
-
 test "Page Up and Page Down move by a screen less one row, and stop at the ends" {
-  expect jump_among_shots(page_down) == 400
-  expect jump_among_shots(page_down.repeat(3)) == 1200
-  expect jump_among_shots(page_down.repeat(3) + page_up) == 800
-  expect jump_among_shots(page_down.repeat(12)) == 3900
-  expect jump_among_shots(down + page_up) == 0
+  expect jump_after(page_down + "\r", shots()) == 400
+  expect jump_after(page_down.repeat(3) + "\r", shots()) == 1200
+  expect jump_after(page_down.repeat(3) + page_up + "\r", shots()) == 800
+  expect jump_after(page_down.repeat(12) + "\r", shots()) == 3900
+  expect jump_after(down + page_up + "\r", shots()) == 0
 }
 
 test "a click in a list that has scrolled chooses the row that's drawn there" {
-  expect jump_among_shots(page_down.repeat(3) + click(1)) == 900
-  expect jump_among_shots(down.repeat(50) + click(0)) == 3500
+  expect jump_after(page_down.repeat(3) + click(1) + "\r", shots()) == 900
+  expect jump_after(down.repeat(50) + click(0) + "\r", shots()) == 3500
 }
 
 test "a row that's paged to is one of the matches, and not the marker at that position" {
   // These are Shot 3, Shots 30 to 39, and then Shots 13 and 23.
-  expect jump_among_shots("shot 3{page_down}") == 3300
-  expect jump_among_shots("shot 3" + page_down.repeat(3)) == 2300
+  expect jump_after("shot 3{page_down}\r", shots()) == 3300
+  expect jump_after("shot 3" + page_down.repeat(3) + "\r", shots()) == 2300
 }
 
 test "typing in a list that has scrolled brings its first row back into view" {
   var screen = Screen.new(shots())
   _ = screen.press(page_down.repeat(12))
-  expect ui.highlighted_text(screen.press("s")).starts_with("00:00:00;00  Shot 0 ")
+  expect chosen_row(screen.press("s")) == "00:00:00;00 Shot 0 0"
 }
 
 test "paging does nothing if nothing matches, and doesn't get past a refusal that stands alone" {
-  expect jump_among_shots(each("zzz", "9999") + each(page_up, page_down)) is none
+  expect jump_after(each("zzz", "9999") + each(page_up, page_down) + "\r", shots()) is none
 }
 
 type ListHeight = Int where 2 <= it <= 12
@@ -264,7 +233,7 @@ test "after any moves in a list that scrolls, the chosen row is in view and Ente
 
     chosen = wanted.clamp(0, 39)
     frame = screen.press(keys)
-    expect ui.highlighted_text(frame).words().list()[1..] == ["Shot", "{chosen}", "{chosen * 100}"]
+    expect chosen_row(frame) == "{label_of(chosen * 100)} Shot {chosen} {chosen * 100}"
   }
 
   _ = screen.press("\r")
@@ -340,10 +309,6 @@ test "the warning changes no other line and no jump, whatever the keys and the s
   expect warned.app.jump == usual.app.jump
 }
 
-fn broadcast_screen(at: Int? = none, pre_roll: PreRoll = 0) -> Screen {
-  Screen.new(broadcast, (80, 12), at, pre_roll)
-}
-
 test "the notice of a snap shows the hour that was taken" {
   (typed, status) = each(
     ("590000", "00:59:00;00 is skipped, so it snaps to 00:59:00;02"),
@@ -356,15 +321,14 @@ test "the notice of a snap shows the hour that was taken" {
 test "a timecode outside the timeline is refused with both its ends, and Enter does nothing" {
   var screen = broadcast_screen()
   frame = screen.press(each("273001", "582929", "1273001", "0010203", ".1.2.3", "280000") + "\r")
-  expect ui.highlighted_text(frame).trim()
-    == "Refused: the timeline runs from 00:58:30;00 to 01:27:30;00"
+  expect chosen_row(frame) == "Refused: the timeline runs from 00:58:30;00 to 01:27:30;00"
   expect not frame.text().contains("snaps")
   expect not screen.session.has_quit() and screen.app.jump is none
 }
 
 test "a field that's out of range is refused before the timeline has a say" {
   var screen = broadcast_screen()
-  expect ui.highlighted_text(screen.press("10275")).trim() == "Refused: frames only go up to 29"
+  expect chosen_row(screen.press("10275")) == "Refused: frames only go up to 29"
 }
 
 test "the screen shows the timeline's ends, and counts frames from its start" {
@@ -383,8 +347,7 @@ test "the screen shows the timeline's ends, and counts frames from its start" {
     ╰──────────────────────────────────────────────────────────────────────────────╯
      Enter jump   Up/Down choose   Ctrl-U clear   Esc cancel
     """
-  expect ui.highlighted_text(screen.press("273000")).words().list()
-    == ["01:27:30;00", "Go", "to", "this", "frame", "52148"]
+  expect chosen_row(screen.press("273000")) == "01:27:30;00 Go to this frame 52148"
 }
 
 test "either end is enough to show both, even if it's the default" {
@@ -398,7 +361,7 @@ test "a timeline of one frame shows its ends beside the warning about colons" {
   frame = screen.press("")
   expect frame.text().contains("01:00:00;00 to 01:00:00;00")
     and frame.text().contains(colon_warning)
-  expect ui.highlighted_text(frame).words().list() == ["01:00:00;00", "start", "0"]
+  expect chosen_row(frame) == "01:00:00;00 start 0"
 }
 
 test "the playhead's label is shown, with the timeline's ends if the list has them" {
@@ -430,11 +393,11 @@ test "the ends and the playhead change no other line and no jump, whatever the k
 test "a step has no notice of a snap, and lights nothing on the marker that it lands on" {
   var screen = broadcast_screen(at: 2698)
   snapped = screen.press("+10000")
-  expect ui.highlighted_text(snapped).words().last() == "4498"
+  expect chosen_row(snapped) == "01:01:00;02 Go to this frame 4498"
   expect snapped.text().contains("0 of 6 markers") and not snapped.text().contains("snaps")
 
   on_marker = screen.press("0")
-  expect ui.highlighted_text(on_marker).contains("Act 2") and lit_lines(on_marker).is_empty()
+  expect chosen_row(on_marker) == "01:10:00;00 Act 2 20680" and lit_lines(on_marker).is_empty()
   expect lit_lines(screen.press("{ctrl_u}+3")) == ["+3"]
 }
 
@@ -443,12 +406,12 @@ test "a step is refused for its fields or for leaving the timeline, and Enter do
   (typed, reason) =
     each(("-13001", outside), ("+273001", outside), ("+45", "frames only go up to 29"))
   var screen = broadcast_screen(at: 2698)
-  expect ui.highlighted_text(screen.press("{typed}\r")).trim() == "Refused: {reason}"
+  expect chosen_row(screen.press("{typed}\r")) == "Refused: {reason}"
   expect not screen.session.has_quit() and screen.app.jump is none
 }
 
 test "in any timeline, the chosen row's number is how far its label is from the start" (
-  timeline: timeline.Timeline,
+  timeline: Timeline,
   drawn: List<FrameNumber>,
   choices: List<u8>,
 ) {
@@ -458,19 +421,8 @@ test "in any timeline, the chosen row's number is how far its label is from the 
   var screen = Screen.new(list, (80, 12), at: numbers.first())
   keys = ["0", "1", "2", "5", ":", down, up]
   typed = choices.first_items(8).map(choice => keys[choice % keys.size]).join("")
-  row = ui.highlighted_text(screen.press(each("", "+", "-") + typed))
-  _ = screen.press("\r")
-  if row.is_empty() or row.contains("Refused") {
-    expect screen.app.jump is none
-  } else {
-    expect screen.app.jump is some(frame)
-      and timeline.start <= frame <= timeline.end
-      and row.starts_with("{label_of(frame)}")
-      and row.words().last() == "{frame - timeline.start}"
-  }
+  expect_jump_to_chosen_row(edit screen, each("", "+", "-") + typed, timeline)
 }
-
-fn chosen_row(frame: tui.Frame) -> Text { ui.highlighted_text(frame).words().list().join(" ") }
 
 test "a marker's row shows where it lands, unless that's its own frame" {
   var screen = broadcast_screen(pre_roll: 60)
@@ -560,22 +512,8 @@ test "with any pre-roll, Enter jumps to the number and the last label on the cho
   second_row = click(1)
   keys = ["0", "1", "2", "s", down, up, page_down, wheel_down, second_row[..]]
   typed = choices.first_items(4).map(choice => keys[choice % keys.size]).join("")
-  row = chosen_row(screen.press(each("", "-") + typed))
-  _ = screen.press("\r")
-  if row.is_empty() or row.contains("Refused") {
-    expect screen.app.jump is none
-  } else {
-    labels = row.words().filter(word => word.contains(";"))
-    expect screen.app.jump is some(frame)
-      and start <= frame
-      and labels.last() == "{label_of(frame)}"
-      and row.words().last() == "{frame - start}"
-    expect if row.contains("from") {
-      labels is [own, landing] and landing < own
-    } else {
-      labels.size == 1
-    }
-  }
+  timeline = Timeline { ..whole_day, start }
+  expect_jump_to_chosen_row(edit screen, each("", "-") + typed, timeline, pre_roll)
 }
 
 const lamp_room = """
@@ -584,10 +522,6 @@ const lamp_room = """
   """
 
 fn lamp_room_screen() -> Screen { Screen.new(lamp_room, (80, 8), pre_roll: 60) }
-
-fn drawn_rows(frame: tui.Frame) -> List<Text> {
-  frame.text().lines().filter(line => line.contains(";")).map(line => copy line)
-}
 
 test "a long name shows its end if that's what matched, even if its start matched too" {
   var screen = lamp_room_screen()
