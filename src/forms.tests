@@ -202,6 +202,18 @@ test "two names that differ in the case of any one letter go in timeline order" 
   }
 }
 
+test "I is the capital of i, and not of ı" {
+  (typed, frames) = each(("kır", [300, 600]), ("kir", [600, 300]), ("KIR", [600, 300]))
+  outcome = after_typing(typed, list_of(["kır", "kir"]))
+  expect outcome.numbers == frames.map(frame => some(frame)) and outcome.numbers[0] == outcome.jump
+}
+
+test "ß and a ligature aren't found by their separate letters" {
+  list = list_of(["Straße", "\u{fb01}nal mix"])
+  expect after_typing(each("strasse", "final"), list).rows.is_empty()
+  expect after_typing("straße", list).jump == 300 and after_typing("mix", list).jump == 600
+}
+
 // Slashes
 
 test "a slash doesn't make a name a worse match" {

@@ -98,6 +98,12 @@ test "it says so if the list is missing" {
   expect main() == 1 and Log.lines == [`jumper: "reel.txt": no such file or folder`]
 }
 
+test "it says so if the list isn't UTF-8" {
+  run_as_written()
+  Fs.files["reel.txt"] = concat(["00:00:10;00 Caf", [0xe9]])
+  expect main() == 1 and Log.lines == [`jumper: "reel.txt": it isn't UTF-8 text`]
+}
+
 test "a command line without one file is refused" {
   Env.arguments = each([], ["reel.txt", "other.txt"])
   expect main() == 2 and Stdout.out.is_empty()
@@ -148,6 +154,11 @@ test "without a start, numbers count from midnight" {
   expect_to_print(156_444, "01:00:00;00 Cold open\n01:27:00;02 End credits", "credits")
 }
 
+test "the last field of a list's timecode is frames, even after a dot" {
+  expect_to_print(325, "00:00:10.25 Door", "door")
+  expect Stdout.out.contains("00:00:10;25")
+}
+
 test "a wrong start or end, or a marker outside them, is reported with its line" {
   run_as_written()
   (lines, line_number) = each(
@@ -187,6 +198,18 @@ test "a playhead that isn't one of the timeline's numbers is refused, and no scr
   Env.arguments = ["--at", at, "reel.txt"]
   expect main() == 2 and Stdout.out.is_empty()
   expect Log.lines.any(line => line.contains(reason))
+}
+
+test "a wrong list is reported before a playhead that's out of range" {
+  run_as_written()
+  (list, code, reason) = each(
+    ("00:00:60;00 Door", 1, "line 1: seconds only go up to 59"),
+    ("00:00:10;00 Door", 2, "--at has to be from 0 to 2589407"),
+  )
+  Fs.files["reel.txt"] = copy list.bytes
+  Env.arguments = ["--at", "9999999", "reel.txt"]
+  expect Int(main()) == code and Stdout.out.is_empty()
+  expect Log.lines is [line] and line.contains(reason)
 }
 
 test "a step goes forward or back from the playhead" {

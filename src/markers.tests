@@ -148,6 +148,7 @@ test "a second start or end is refused, even if it's the same" {
     == "2: the timeline's start was already given"
   expect problem_among("end 02:00:00;00 / start 01:00:00;00 / END 03:00:00;00")
     == "3: the timeline's end was already given"
+  expect problem_among("end 02:00:00;00 / end") == "2: the timeline's end was already given"
 }
 
 test "a start or an end needs a timecode that a marker could have, and nothing more" {

@@ -147,6 +147,12 @@ test "a step's row comes first, and a marker that's named like it is listed belo
     == ["refused shape", "A–102:03"]
 }
 
+test "the markers below a step are grouped as for any name" {
+  outcome = after_typing("+3", list_of(["Gain +3 dB", "+3", "Gain +03", "Gain +31"]), at: 0)
+  expect outcome.names == ["frame 3", "+3", "Gain +3 dB", "Gain +31", "Gain +03"]
+  expect outcome.jump == 3
+}
+
 test "a marker that a step lands on is listed once with nothing lit, even if it's named like it" {
   expect after_typing("+3", broadcast, at: 24_275).rows is [:marker(found)]
     and found == Match { marker: found.marker }

@@ -42,6 +42,18 @@ test "long names that differ only after what matched can be told apart" {
   ]
 }
 
+test "a stretch that can't reach the name's end has what matched in its middle" {
+  name = "Interview with the harbor master at the lamp room, take 2,"
+    + " which has the gulls in it and a boat going by"
+  var screen = Screen.new("00:00:10;00 {name}", (80, 8))
+  frame = screen.press("take 2")
+  expect drawn_rows(frame)
+    == ["│ 00:00:10;00  …ter at the lamp room, take 2, which has the gulls …      300   │"]
+  expect lit_lines(frame) == ["take2"]
+  _ = screen.press("\r")
+  expect screen.app.jump == 300
+}
+
 test "a long name is cut at its end if that hides nothing that matched" {
   var screen = lamp_room_screen()
   frame = screen.press("int")

@@ -178,6 +178,31 @@ test "the row of a typed timecode or step, or its refusal, is the same with a pr
   expect chosen_row(screen.press(typed)) == row
 }
 
+test "of two markers on a typed frame, just the second has the pre-roll" {
+  list = "00:01:02;03 Interview\n00:01:02;03 Music in"
+  var screen = Screen.new(list, (80, 12), pre_roll: 60)
+  expect drawn_rows(screen.press("10203")) == [
+    "│ 00:01:02;03  Interview                                                1861   │",
+    "│ 00:01:02;03  Music in                            from 00:01:00;03     1801   │",
+  ]
+
+  (keys, jump) = each(("{down}\r", 1801), ("{down}{up}\r", 1861))
+  _ = screen.press(keys)
+  expect screen.app.jump == FrameNumber(jump)
+}
+
+test "a marker that's chosen below a refused step has the pre-roll" {
+  var screen = broadcast_screen(at: 52_146, pre_roll: 60)
+  expect drawn_rows(screen.press("+3\r"))[1..] == [
+    "│ Refused: the timeline runs from 00:58:30;00 to 01:27:30;00                   │",
+    "│ 01:12:00;02  +3                                  from 01:11:58;00    24218   │",
+  ]
+  expect not screen.session.has_quit() and screen.app.jump is none
+
+  _ = screen.press("{down}\r")
+  expect screen.app.jump is some(jump) and screen.app.picker.timeline.number_of(jump) == 24_218
+}
+
 test "nothing in a landing's label is searched or lit" {
   var screen = broadcast_screen(pre_roll: 60)
   expect lit_lines(screen.press("music")) == ["Music"]

@@ -25,13 +25,29 @@ def read_some(terminal):
         return b""
 
 
-def run(command, keys):
-    """Types the keys once the picker is up. Returns the exit code, and what was printed after it."""
+def start(command):
+    """Returns the program's process id, and its terminal."""
     child, terminal = pty.fork()
     if child == 0:
         fcntl.ioctl(0, termios.TIOCSWINSZ, struct.pack("HHHH", 24, 80, 0, 0))
         os.execvpe(command[0], command, {**os.environ, "TERM": "xterm"})
 
+    return child, terminal
+
+
+def finish(child, terminal):
+    """Waits for the program to end. Returns its exit code, and the rest of its output."""
+    output = b""
+    while chunk := read_some(terminal):
+        output += chunk
+
+    os.close(terminal)
+    return os.waitstatus_to_exitcode(os.waitpid(child, 0)[1]), output
+
+
+def run(command, keys):
+    """Types the keys once the picker is up. Returns the exit code, and what's printed after it."""
+    child, terminal = start(command)
     output = b""
     while b"cancel" not in output:
         chunk = read_some(terminal)
@@ -39,11 +55,7 @@ def run(command, keys):
         output += chunk
 
     os.write(terminal, keys.encode())
-    while chunk := read_some(terminal):
-        output += chunk
-
-    os.close(terminal)
-    code = os.waitstatus_to_exitcode(os.waitpid(child, 0)[1])
+    code, output = finish(child, terminal)
     return code, output.split(LEAVE_SCREEN)[1].decode().strip()
 
 
@@ -106,6 +118,16 @@ def test_one_jump_is_the_next_playhead():
 def test_a_pre_roll_moves_a_marker_and_not_a_typed_frame():
     for typed, landing in [("music", "4499"), ("bars", "0"), ("10203", "4559")]:
         check([PROGRAM, "--pre-roll", "60", BROADCAST], typed + "\r", (0, landing))
+
+
+def test_standard_input_has_to_be_the_terminal():
+    with marker_list("00:00:10.25 Door\n") as door:
+        check([PROGRAM, door], "door\r", (0, "325"))
+        child, terminal = start(["sh", "-c", 'exec "$0" "$1" < "$1"', PROGRAM, door])
+        code, output = finish(child, terminal)
+
+    assert code == 1 and output.startswith(b"jumper: can't use the terminal"), (code, output)
+    assert len(output.splitlines()) == 1, output
 
 
 def test_wrong_options():
