@@ -1,5 +1,4 @@
-// What makes no difference when text is compared, as it shows in the picker's rows.
-import unicode
+// What makes no difference when text is compared, mostly as it shows in the picker's rows.
 import ./markers { Marker, parse }
 import ./picker { Picker, Row }
 import ./samples { Piece, leaves_no_trace, names_from, takes, with_plain_forms, written_out }
@@ -102,17 +101,17 @@ fn outline(row: Row) -> Text {
 fn expect_plain_forms_to_change_nothing(names: [Text], texts: [Text]) {
   list = list_of(names, index => index / 2).markers
   var picker = Picker.new(list)
-  var plain =
+  var swapped =
     Picker.new(list.map(marker => Marker { ..marker, name: with_plain_forms(marker.name) }))
   for text in texts {
-    plain.search(with_plain_forms(text))
-    expected = plain.rows.map(outline)
-    plain.search(text)
-    expect plain.rows.map(outline) == expected
+    swapped.search(with_plain_forms(text))
+    expected = swapped.rows.map(outline)
+    swapped.search(text)
+    expect swapped.rows.map(outline) == expected
 
     for typed in [copy text, with_plain_forms(text)] {
       picker.search(typed)
-      expect picker.rows.map(outline) == expected and picker.destination() == plain.destination()
+      expect picker.rows.map(outline) == expected and picker.destination() == swapped.destination()
       expect picker.rows.all(row => row is not :marker(found) or list.has(found.marker))
     }
   }
@@ -147,7 +146,7 @@ test "no other character passes for a quote or a dash" {
   expect after_typing(each("'", `"`, "-"), list_of([others.join("")])).rows.is_empty()
 }
 
-// Case
+// Case and accents
 
 test "a capital inside a word doesn't choose between two names" {
   typed = each("Voiceover", "VoiceOver")
@@ -212,6 +211,25 @@ test "ß and a ligature aren't found by their separate letters" {
   list = list_of(["Straße", "\u{fb01}nal mix"])
   expect after_typing(each("strasse", "final"), list).rows.is_empty()
   expect after_typing("straße", list).jump == 300 and after_typing("mix", list).jump == 600
+}
+
+// The matcher is only ever given the typed text that can be seen.
+fn matches(typed: Str, name: Str) -> Bool {
+  fuzzy.query(unicode.lower_simple(visible(typed))).score(name) is not none
+}
+
+test "letters are folded together just if the fuzzy matcher takes them for each other" {
+  // These are the Latin, Greek, Cyrillic, Armenian, Hebrew and Arabic letters, and their accents.
+  var bare = Set<Text>()
+  for code in 0x21..0x700 {
+    letter = "{Char.of(u32(code)) else panic("these are all characters")}"
+    form = folded(letter)
+    expect matches(letter, form) and matches(form, letter)
+    if not form.is_empty() { bare.add(form) }
+  }
+
+  all = bare.keys().join("")
+  for letter in bare { expect not matches(letter, all.replace(letter, "")) }
 }
 
 // Slashes

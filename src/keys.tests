@@ -121,7 +121,7 @@ test "Ctrl-U clears the text after the cursor too" {
 test "Ctrl-U at the start of the text brings back every marker, and selects the first" {
   var screen = Screen.new(documentary)
   frame = screen.press("music{home}{ctrl_u}")
-  expect screen.app.picker.typed == "" and frame.text().contains("18 of 18 markers")
+  expect screen.app.picker.input == "" and frame.text().contains("18 of 18 markers")
   expect chosen_row(frame) == "00:00:00;00 Bars and tone 0"
 }
 

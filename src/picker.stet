@@ -1,8 +1,7 @@
 // The picker's state: what's typed, the rows that it brings up, and which one is selected.
-import unicode
+import ./forms { Typed }
 import ./loose { Refusal }
 import ./markers { Marker, all_inside, in_timeline_order }
-import ./punctuation
 import ./search { Match }
 import ./timecode { FrameNumber, Label }
 import ./timeline { PreRoll, Timeline, whole_day }
@@ -22,11 +21,12 @@ spec fn is_reading_of(
     :name =>
       not loose.looks_like_timecode(text) and not (has_playhead and loose.looks_like_step(text))
     :step => has_playhead and loose.looks_like_step(text)
-    :timecode(label) => any typed: Label {
-      loose.spells(text, typed) and timeline.place(typed, loose.reaches_hours(text)) == some(label)
+    :timecode(label) => any written: Label {
+      loose.spells(text, written)
+        and timeline.place(written, loose.reaches_hours(text)) == some(label)
     }
-    :outside => any typed: Label {
-      loose.spells(text, typed) and timeline.place(typed, loose.reaches_hours(text)) is none
+    :outside => any written: Label {
+      loose.spells(text, written) and timeline.place(written, loose.reaches_hours(text)) is none
     }
     :refused(refusal) => loose.looks_like_timecode(text) and loose.has_fault(text, refusal)
   }
@@ -66,7 +66,7 @@ pub type Picker {
   pub readonly timeline: Timeline,
   pub readonly playhead: FrameNumber?,
   pub readonly pre_roll: PreRoll,
-  pub readonly typed: Text = "",
+  pub readonly input: Text = "",  // The search field's text, as it's written.
   pub readonly reading: Reading,
   pub readonly rows: List<Row>,
   pub readonly selected: Size = 0,
@@ -78,7 +78,7 @@ pub type Picker {
   claim stay_inside(@rows, @timeline)
 
   // The rows are never stale, so what `look_up` claims is true of any picker.
-  claim (@reading, @rows) == look_up(@markers, @timeline, @playhead, as_seen(@typed))
+  claim (@reading, @rows) == look_up(@markers, @timeline, @playhead, Typed(@input))
 
 pub fn Picker.new(
   take markers: List<Marker>,
@@ -89,9 +89,9 @@ pub fn Picker.new(
   proved require all_inside(markers, timeline)
 
   claim result.markers == markers and result.timeline == timeline and result.playhead == playhead
-  claim result.pre_roll == pre_roll and result.typed == "" and result.selected == 0
+  claim result.pre_roll == pre_roll and result.input == "" and result.selected == 0
 
-  (reading, rows) = look_up(markers, timeline, playhead, "")
+  (reading, rows) = look_up(markers, timeline, playhead, Typed(""))
   Picker { markers, timeline, playhead, pre_roll, reading, rows }
 }
 
@@ -137,7 +137,7 @@ pub fn Picker.select(edit self, row: Size) {
 
   claim @selected == row
     and @rows == old @rows
-    and @typed == old @typed
+    and @input == old @input
     and @markers == old @markers
     and @timeline == old @timeline
     and @playhead == old @playhead
@@ -147,13 +147,14 @@ pub fn Picker.select(edit self, row: Size) {
 }
 
 // Replaces the typed text, and selects the first of its rows.
-pub fn Picker.search(edit self, typed: Str) {
+pub fn Picker.search(edit self, input: Str) {
   // Whatever the markers are, a timecode leads to its own frame, and a refused one leads nowhere.
   claim if @reading is :timecode(label) { @destination() == some(label.snapped().frame_number()) }
   claim if @reading is :refused(_) | :outside { @destination() is none }
 
   // The same, from the text itself, so that no slip in reading it can move the jump.
-  spec text = as_seen(typed)
+  spec typed = Typed(input)
+  spec text = typed.text
   claim is_reading_of(@reading, text, @timeline, @playhead is not none)
   claim every label: Label {
     if loose.spells(text, label) {
@@ -174,64 +175,56 @@ pub fn Picker.search(edit self, typed: Str) {
   // A step's rows are those that `step_rows` makes claims about, and no pre-roll moves its jump.
   claim if @reading is :step { @destination() == @rows[0].own_frame() }
   claim if @reading is :step {
-    @playhead is some(from) and @rows == step_rows(@markers, @timeline, from, text)
+    @playhead is some(from) and @rows == step_rows(@markers, @timeline, from, typed)
   }
 
   // A name has a row for each of its matches, in their order.
   claim if @reading is :name {
-    listed(@rows) == search.markers_of(search.by_name(@markers, text))
+    listed(@rows) == search.markers_of(search.by_name(@markers, typed))
   }
 
   // If a marker with the very name that was typed is listed, Enter leads to one with that name,
   // less the pre-roll.
-  claim if @reading is :name and not words.split(text).is_empty() {
+  claim if @reading is :name and not words.of_typed(typed).is_empty() {
     every row in @rows {
-      if row is :marker(found) and search.is_whole_name(text, found.marker.name) {
+      if row is :marker(found) and search.is_whole_name(typed, found.marker.name) {
         @rows[0] is :marker(first)
-          and search.is_whole_name(text, first.marker.name)
+          and search.is_whole_name(typed, first.marker.name)
           and @destination() == some(max(first.marker.frame - @pre_roll, @timeline.start))
       }
     }
   }
 
   // And if it has the very accents that were typed, so has the one that Enter leads to.
-  claim if @reading is :name and not words.split(text).is_empty() {
+  claim if @reading is :name and not words.of_typed(typed).is_empty() {
     every row in @rows {
-      if row is :marker(found) and search.is_spelled_as_typed(text, found.marker.name) {
-        @rows[0] is :marker(first) and search.is_spelled_as_typed(text, first.marker.name)
+      if row is :marker(found) and search.is_spelled_as_typed(typed, found.marker.name) {
+        @rows[0] is :marker(first) and search.is_spelled_as_typed(typed, first.marker.name)
       }
     }
   }
 
-  claim @typed == typed and @selected == 0 and @markers == old @markers
+  claim @input == input and @selected == 0 and @markers == old @markers
   claim @timeline == old @timeline and @playhead == old @playhead and @pre_roll == old @pre_roll
 
-  @typed = typed
+  @input = input
   @selected = 0
-  (@reading, @rows) = look_up(@markers, @timeline, @playhead, as_seen(typed))
-}
-
-// The typed text without the spaces around it, or the invisible characters in it, and with plain
-// quotes and dashes.
-fn as_seen(typed: Str) -> Text {
-  claim if typed.is_ascii() { result == unicode.trim(typed) }
-
-  unicode.trim(words.visible(punctuation.plain(typed)))
+  (@reading, @rows) = look_up(@markers, @timeline, @playhead, Typed(input))
 }
 
 // Whether these rows have each marker that matches a timecode once, and no others, in their ranks.
-spec fn lists_similar(rows: [Marker], markers: [Marker], text: Str, digits: Str) -> Bool {
+spec fn lists_similar(rows: [Marker], markers: [Marker], typed: Typed, digits: Str) -> Bool {
   is_permutation(
     rows,
-    markers.filter(marker => search.timecode_score(marker, text, digits) is not none),
-  ) and if in_timeline_order(markers) { search.is_ranked(rows, text, digits) }
+    markers.filter(marker => search.timecode_score(marker, typed, digits) is not none),
+  ) and if in_timeline_order(markers) { search.is_ranked(rows, typed, digits) }
 }
 
 fn look_up(
   markers: [Marker],
   timeline: Timeline,
   playhead: FrameNumber?,
-  text: Str,
+  typed: Typed,
 ) -> (Reading, List<Row>) {
   // The markers on a typed frame come first, and then the others that match.
   claim if result.0 is :timecode(label) {
@@ -239,44 +232,47 @@ fn look_up(
     here = markers.filter(marker => marker.frame == frame)
     others = markers.filter(marker => marker.frame != frame)
     here.is_prefix_of(listed(result.1))
-      and lists_similar(listed(result.1)[here.size..], others, text, loose.digits(text))
+      and lists_similar(listed(result.1)[here.size..], others, typed, loose.digits(typed.text))
       and if in_timeline_order(markers) { in_timeline_order(others) }
   }
 
-  claim if result.0 is :refused(:shape) { lists_similar(listed(result.1), markers, text, text) }
+  claim if result.0 is :refused(:shape) {
+    lists_similar(listed(result.1), markers, typed, typed.text)
+  }
+
   claim if result.0 is :refused(refusal) and refusal is not :shape {
-    lists_similar(listed(result.1), markers, text, loose.digits(text))
+    lists_similar(listed(result.1), markers, typed, loose.digits(typed.text))
   }
 
   claim if result.0 is :outside {
-    lists_similar(listed(result.1), markers, text, loose.digits(text))
+    lists_similar(listed(result.1), markers, typed, loose.digits(typed.text))
   }
 
   claim if all_inside(markers, timeline) { stay_inside(result.1, timeline) }
 
-  if playhead is some(from) and loose.is_step(text) {
-    return (:step, step_rows(markers, timeline, from, text))
+  if playhead is some(from) and loose.is_step(typed.text) {
+    return (:step, step_rows(markers, timeline, from, typed))
   }
 
-  if not loose.is_timecode(text) { return (:name, rows_of(search.by_name(markers, text))) }
+  if not loose.is_timecode(typed.text) { return (:name, rows_of(search.by_name(markers, typed))) }
 
   // A timecode that's refused still finds markers, such as "Take 45".
-  digits = loose.digits(text) catch refusal {
+  digits = loose.digits(typed.text) catch refusal {
     // With its separators left in, it can only match names.
-    similar = search.by_timecode(markers, text, digits: text)
+    similar = search.by_timecode(markers, typed, digits: typed.text)
     return (:refused(refusal), [Row.refused(refusal)] + rows_of(similar))
   }
 
-  typed = loose.read_label(text) catch refusal {
-    similar = search.by_timecode(markers, text, digits)
+  written = loose.read_label(typed.text) catch refusal {
+    similar = search.by_timecode(markers, typed, digits)
     return (:refused(refusal), [Row.refused(refusal)] + rows_of(similar))
   }
 
-  label = timeline.place(typed, loose.has_hours(text))
-    else return (:outside, [Row.outside] + rows_of(search.by_timecode(markers, text, digits)))
+  label = timeline.place(written, loose.has_hours(typed.text))
+    else return (:outside, [Row.outside] + rows_of(search.by_timecode(markers, typed, digits)))
 
   frame = label.snapped().frame_number()
-  similar = search.by_timecode(markers.filter(marker => marker.frame != frame), text, digits)
+  similar = search.by_timecode(markers.filter(marker => marker.frame != frame), typed, digits)
   rows = rows_at(markers, frame, digits) + rows_of(similar)
   spec here = markers.filter(marker => marker.frame == frame)
   prove listed(rows)[here.size..] == search.markers_of(similar)
@@ -288,15 +284,15 @@ fn look_up(
 }
 
 // Returns where a step lands or why it's refused, and then the other markers that it names.
-fn step_rows(markers: [Marker], timeline: Timeline, from: FrameNumber, text: Str) -> List<Row> {
-  require loose.is_step(text)
+fn step_rows(markers: [Marker], timeline: Timeline, from: FrameNumber, typed: Typed) -> List<Row> {
+  require loose.is_step(typed.text)
 
   // It goes its whole length, or else nowhere.
   claim result.size > 0
   claim every label: Label {
-    if loose.spells(text.bytes[1..], label) {
+    if loose.spells(typed.text.bytes[1..], label) {
       frames = label.snapped().frame_number()
-      target = if text[0] == '+' { from + frames } else { from - frames }
+      target = if typed.text[0] == '+' { from + frames } else { from - frames }
       match result[0].own_frame() {
         some(frame) => frame == target and timeline.start <= target <= timeline.end
         none => result[0] is :outside and not timeline.start <= target <= timeline.end
@@ -305,31 +301,31 @@ fn step_rows(markers: [Marker], timeline: Timeline, from: FrameNumber, text: Str
   }
 
   claim if result[0].own_frame() is not none {
-    any label: Label { loose.spells(text.bytes[1..], label) }
+    any label: Label { loose.spells(typed.text.bytes[1..], label) }
   }
 
   claim every refusal: Refusal {
-    if loose.has_fault(text.bytes[1..], refusal) { result[0] is :refused(_) }
+    if loose.has_fault(typed.text.bytes[1..], refusal) { result[0] is :refused(_) }
   }
 
   claim listed(result) == match result[0].own_frame() {
     some(frame) => markers.filter(marker => marker.frame == frame)
-      + search.markers_of(search.by_name(markers.filter(marker => marker.frame != frame), text))
-    none => search.markers_of(search.by_name(markers, text))
+      + search.markers_of(search.by_name(markers.filter(marker => marker.frame != frame), typed))
+    none => search.markers_of(search.by_name(markers, typed))
   }
 
   claim if all_inside(markers, timeline) { stay_inside(result, timeline) }
 
-  length = loose.read_step(text) catch refusal {
-    return [Row.refused(refusal)] + rows_of(search.by_name(markers, text))
+  length = loose.read_step(typed.text) catch refusal {
+    return [Row.refused(refusal)] + rows_of(search.by_name(markers, typed))
   }
 
   frame = timeline.frame_at(timeline.number_of(from) + length)
-    else return [Row.outside] + rows_of(search.by_name(markers, text))
+    else return [Row.outside] + rows_of(search.by_name(markers, typed))
 
   // A step's digits aren't those of the label that it lands on, so none are lit.
   others = markers.filter(marker => marker.frame != frame)
-  rows_at(markers, frame, digits: "") + rows_of(search.by_name(others, text))
+  rows_at(markers, frame, digits: "") + rows_of(search.by_name(others, typed))
 }
 
 // Returns the markers at a typed frame, or else the frame itself.
@@ -352,7 +348,7 @@ fn rows_of(matches: [Match]) -> List<Row> {
 // The harm to rule out: typing one style of quote or dash, and landing where another wouldn't.
 pub proof fn typed_text_counts_as_its_plain_form(a: Picker, b: Picker) {
   require a.markers == b.markers and a.timeline == b.timeline and a.playhead == b.playhead
-  require punctuation.plain(a.typed) == punctuation.plain(b.typed)
+  require forms.have_one_plain_form(a.input, b.input)
 
   claim a.rows == b.rows
   claim if a.selected == b.selected and a.pre_roll == b.pre_roll {
@@ -363,7 +359,7 @@ pub proof fn typed_text_counts_as_its_plain_form(a: Picker, b: Picker) {
 // The harm to rule out: a pre-roll that hides a marker, moves its row or changes what's lit.
 pub proof fn a_pre_roll_changes_no_row(a: Picker, b: Picker) {
   require a.markers == b.markers and a.timeline == b.timeline and a.playhead == b.playhead
-  require a.typed == b.typed
+  require a.input == b.input
 
   claim a.rows == b.rows and a.reading == b.reading
 }
@@ -373,11 +369,11 @@ pub proof fn the_opposite_step_comes_back(
   markers: [Marker],
   timeline: Timeline,
   from: FrameNumber,
-  there: Str,
-  back: Str,
+  there: Typed,
+  back: Typed,
 ) {
-  require timeline.has(from), loose.is_step(there), loose.is_step(back)
-  require back[0] != there[0] and back.bytes[1..] == there.bytes[1..]
+  require timeline.has(from), loose.is_step(there.text), loose.is_step(back.text)
+  require back.text[0] != there.text[0] and back.text.bytes[1..] == there.text.bytes[1..]
 
   claim if step_rows(markers, timeline, from, there) returns first {
     if first[0].own_frame() is some(landed) {

@@ -36,7 +36,7 @@ test "typing selects the first row again" {
 test "no typed text or marker name makes the search panic" (list: List<Marker>, typed: Text) {
   var picker = Picker.new(list)
   picker.search(typed)
-  expect picker.typed == typed
+  expect picker.input == typed
 }
 
 // Timecodes

@@ -1,9 +1,7 @@
-// Ranks markers by what's typed, and says which of their characters matched. Names are searched
-// with plain quotes and dashes, and the picker has already made those in the typed text plain.
-import unicode
+// Ranks markers by what's typed, and says which of their characters matched.
 import extra/fuzzy
+import ./forms { Name, Typed }
 import ./markers { Marker, in_timeline_order }
-import ./punctuation
 import ./timecode { FrameNumber, label_of }
 import ./words
 
@@ -17,13 +15,13 @@ pub spec fn markers_of(matches: [Match]) -> [Marker] { matches.map(found => foun
 
 // Whether a name is the typed words, apart from case, accents, spacing and the style of its quotes
 // and dashes. This is for claims.
-pub fn is_whole_name(typed: Str, name: Str) -> Bool {
-  words.are_same(words.split(typed), words.split(punctuation.plain(name)))
+pub fn is_whole_name(typed: Typed, name: Str) -> Bool {
+  words.are_same(words.of_typed(typed), words.of_name(Name(name)))
 }
 
 // Whether it has the typed accents too. This is for claims as well.
-pub fn is_spelled_as_typed(typed: Str, name: Str) -> Bool {
-  words.are_spelled_alike(words.split(typed), words.split(punctuation.plain(name)))
+pub fn is_spelled_as_typed(typed: Typed, name: Str) -> Bool {
+  words.are_spelled_alike(words.of_typed(typed), words.of_name(Name(name)))
 }
 
 // Matches are listed in these groups, from the top down.
@@ -34,21 +32,21 @@ type Group =
   | rest
 
 // The group that a matching name belongs in. This is for claims too.
-fn group_of(typed: Str, name: Str) -> Group {
+fn group_of(typed: Typed, name: Str) -> Group {
   if is_spelled_as_typed(typed, name) { return :spelled }
   if is_whole_name(typed, name) { return :whole }
-  lit = words.match_beginnings(words.split(typed), words.split(punctuation.plain(name)))
+  lit = words.match_beginnings(words.of_typed(typed), words.of_name(Name(name)))
   if lit is none { :rest } else { :begun }
 }
 
-spec fn in_group(group: Group, typed: Str, markers: [Marker]) -> [Marker] {
+spec fn in_group(group: Group, typed: Typed, markers: [Marker]) -> [Marker] {
   markers.filter(marker => group_of(typed, marker.name) == group)
 }
 
 // Returns the same markers as `by_letters`, in groups that each keep its order.
-pub fn by_name(markers: [Marker], typed: Str) -> List<Match> {
+pub fn by_name(markers: [Marker], typed: Typed) -> List<Match> {
   spec matched = markers_of(by_letters(markers, typed))
-  spec has_words = not words.split(typed).is_empty()
+  spec has_words = not words.of_typed(typed).is_empty()
   claim markers_of(result)
     == if has_words {
       in_group(:spelled, typed, matched)
@@ -81,7 +79,7 @@ pub fn by_name(markers: [Marker], typed: Str) -> List<Match> {
   }
 
   matches = by_letters(markers, typed)
-  typed_words = words.split(typed)
+  typed_words = words.of_typed(typed)
 
   // With nothing typed, a marker that has no name stays in its place.
   if typed_words.is_empty() { return matches }
@@ -109,18 +107,13 @@ pub fn by_name(markers: [Marker], typed: Str) -> List<Match> {
     invariant every other in begun { not is_whole_name(typed, other.marker.name) }
     invariant every other in rest { not is_whole_name(typed, other.marker.name) }
 
-    name = punctuation.plain(found.marker.name)
-    name_words = words.split(name)
-    if words.match_beginnings(typed_words, name_words) is some(offsets) {
-      edit group = if words.are_spelled_alike(typed_words, name_words) {
-        spelled
-      } else if words.are_same(typed_words, name_words) {
-        whole
-      } else {
-        begun
+    if words.compare(typed_words, Name(found.marker.name)) is some((likeness, lit_in_name)) {
+      edit group = match likeness {
+        :spelled => spelled
+        :whole => whole
+        :begun => begun
       }
 
-      lit_in_name = punctuation.offsets_in(found.marker.name, offsets)
       group.push(Match { ..found, lit_in_name })
     } else {
       rest.push(found)
@@ -132,36 +125,28 @@ pub fn by_name(markers: [Marker], typed: Str) -> List<Match> {
   spelled + whole + begun + rest
 }
 
-fn query_for_name(typed: Str) -> fuzzy.Query {
-  // The matcher doesn't part words at every kind of space.
-  plainly_spaced = unicode.words(typed).join(" ")
-
-  // A capital would make the query match case, and Caps Lock shouldn't hide a marker.
-  fuzzy.query(unicode.lower_simple(plainly_spaced))
-}
-
 // How well a name matches, if it does. This is for claims.
-fn name_score(typed: Str, name: Str) -> Int? {
-  query_for_name(typed).score(scored_form(name, typed))
+fn name_score(typed: Typed, name: Str) -> Int? {
+  typed.query().score(Name(name).scored_form(typed))
 }
 
 // Better matches go first, and those that match equally well go shortest first.
-spec fn may_go_above(typed: Str, above: Str, below: Str) -> Bool {
+spec fn may_go_above(typed: Typed, above: Str, below: Str) -> Bool {
   name_score(typed, above) is some(better)
     and name_score(typed, below) is some(worse)
     and (better > worse
-      or (better == worse and words.seen_length(above) <= words.seen_length(below)))
+      or (better == worse and Name(above).seen_length() <= Name(below).seen_length()))
 }
 
 // Returns the markers whose names have each typed word's letters, with the best first. Ties go to
 // the name that looks shorter. The order of the typed words makes no difference.
-fn by_letters(markers: [Marker], typed: Str) -> List<Match> {
+fn by_letters(markers: [Marker], typed: Typed) -> List<Match> {
   claim is_permutation(
     markers_of(result),
     markers.filter(marker => name_score(typed, marker.name) is not none),
   )
   claim every found in result { markers.has(found.marker) }
-  claim if query_for_name(typed).score("") is none {
+  claim if typed.query().score("") is none {
     every below in 0..result.size {
       every above in 0..below {
         may_go_above(typed, result[above].marker.name, result[below].marker.name)
@@ -169,19 +154,20 @@ fn by_letters(markers: [Marker], typed: Str) -> List<Match> {
     }
   }
 
-  query = query_for_name(typed)
+  query = typed.query()
   var scored = List<(Int, Int, Match)>()
   for index, marker in markers {
     invariant scored.map(entry => entry.2.marker)
       == markers[..index].filter(other => name_score(typed, other.name) is not none)
     invariant every entry in scored {
       name_score(typed, entry.2.marker.name) == some(entry.0)
-        and words.seen_length(entry.2.marker.name) == entry.1
+        and Name(entry.2.marker.name).seen_length() == entry.1
     }
 
-    score = query.score(scored_form(marker.name, typed)) else continue
-    length = words.seen_length(marker.name)
-    scored.push((score, length, Match { marker, lit_in_name: lit_by(query, marker.name) }))
+    name = Name(marker.name)
+    score = query.score(name.scored_form(typed)) else continue
+    length = name.seen_length()
+    scored.push((score, length, Match { marker, lit_in_name: name.lit_by(query) }))
   }
 
   // A query with no letters matches even an empty name, and leaves the order as it is.
@@ -198,7 +184,7 @@ fn by_letters(markers: [Marker], typed: Str) -> List<Match> {
 
   prove every entry in scored {
     name_score(typed, entry.2.marker.name) == some(entry.0)
-      and words.seen_length(entry.2.marker.name) == entry.1
+      and Name(entry.2.marker.name).seen_length() == entry.1
   }
 
   proof permutation_map(scored, unsorted, entry => entry.2.marker)
@@ -206,27 +192,15 @@ fn by_letters(markers: [Marker], typed: Str) -> List<Match> {
   scored.map(entry => entry.2)
 }
 
-// The matcher is made for paths, so it marks up a capital inside a word, and marks down what comes
-// before a slash. A name is scored without either, unless a typed sign has to tell / from +.
-fn scored_form(name: Str, typed: Str) -> Text {
-  lower = unicode.lower_simple(punctuation.plain(name))
-  if not lower.has('/') or typed.has('/') or typed.has('+') { return lower }
-  lower.replace("/", "+")
-}
-
-fn lit_by(query: fuzzy.Query, name: Str) -> List<Size> {
-  punctuation.offsets_in(name, query.match_offsets(punctuation.plain(name)))
-}
-
 // The better of a marker's two scores for a timecode, if it has either. This is for claims.
-pub fn timecode_score(marker: Marker, typed: Str, digits: Str) -> Int? {
-  in_name = fuzzy.query(typed).score(scored_form(marker.name, typed))
+pub fn timecode_score(marker: Marker, typed: Typed, digits: Str) -> Int? {
+  in_name = typed.query().score(Name(marker.name).scored_form(typed))
   in_label = fuzzy.query(digits).score(label_digits(marker.frame)) else return in_name
   max(in_label, in_name else in_label)
 }
 
 // Better matches go first, and those that match equally well go in timeline order.
-pub spec fn is_ranked(markers: [Marker], typed: Str, digits: Str) -> Bool {
+pub spec fn is_ranked(markers: [Marker], typed: Typed, digits: Str) -> Bool {
   every below in 0..markers.size {
     every above in 0..below {
       timecode_score(markers[above], typed, digits) is some(better)
@@ -238,7 +212,7 @@ pub spec fn is_ranked(markers: [Marker], typed: Str, digits: Str) -> Bool {
 
 // Returns the markers that have a typed timecode's digits in their labels, or its text in their
 // names, with the best first. Ties keep their order.
-pub fn by_timecode(markers: [Marker], typed: Str, digits: Str) -> List<Match> {
+pub fn by_timecode(markers: [Marker], typed: Typed, digits: Str) -> List<Match> {
   claim is_permutation(
     markers_of(result),
     markers.filter(marker => timecode_score(marker, typed, digits) is not none),
@@ -247,7 +221,7 @@ pub fn by_timecode(markers: [Marker], typed: Str, digits: Str) -> List<Match> {
   claim if in_timeline_order(markers) { is_ranked(markers_of(result), typed, digits) }
 
   label_query = fuzzy.query(digits)
-  name_query = fuzzy.query(typed)
+  name_query = typed.query()
   var scored = List<(Int, Match)>()
   for index, marker in markers {
     invariant scored.map(entry => entry.1.marker)
@@ -267,10 +241,11 @@ pub fn by_timecode(markers: [Marker], typed: Str, digits: Str) -> List<Match> {
     }
 
     shown = label_digits(marker.frame)
-    scores = [label_query.score(shown), name_query.score(scored_form(marker.name, typed))]
+    name = Name(marker.name)
+    scores = [label_query.score(shown), name_query.score(name.scored_form(typed))]
     best = scores.filter_map(score => score).max() else continue
     lit_in_label = label_query.match_offsets(shown).map(position => digit_offsets[position])
-    lit_in_name = lit_by(name_query, marker.name)
+    lit_in_name = name.lit_by(name_query)
     scored.push((best, Match { marker, lit_in_label, lit_in_name }))
   }
 
@@ -307,10 +282,10 @@ pub fn by_timecode(markers: [Marker], typed: Str, digits: Str) -> List<Match> {
 // from one that snapping has changed.
 pub fn exact(marker: Marker, digits: Str) -> Match {
   shown = label_digits(marker.frame)
-  typed = digits.last_bytes(shown.size).pad_start(shown.size)
+  padded = digits.last_bytes(shown.size).pad_start(shown.size)
   var lit_in_label = List<Size>()
   for position, offset in digit_offsets {
-    if typed[position] == shown[position] { lit_in_label.push(offset) }
+    if padded[position] == shown[position] { lit_in_label.push(offset) }
   }
 
   Match { marker, lit_in_label }
@@ -323,8 +298,8 @@ fn label_digits(frame: FrameNumber) -> Text {
 }
 
 // The style of a name's quotes and dashes changes neither its group nor its score for a timecode.
-pub proof fn a_name_counts_as_its_plain_form(a: Marker, b: Marker, typed: Str, digits: Str) {
-  require a.frame == b.frame and punctuation.plain(a.name) == punctuation.plain(b.name)
+pub proof fn a_name_counts_as_its_plain_form(a: Marker, b: Marker, typed: Typed, digits: Str) {
+  require a.frame == b.frame and forms.have_one_plain_form(a.name, b.name)
 
   claim group_of(typed, a.name) == group_of(typed, b.name)
   claim timecode_score(a, typed, digits) == timecode_score(b, typed, digits)

@@ -1,3 +1,4 @@
+import unicode
 import ./markers { parse }
 import ./samples { names_from, takes }
 import ./typing { after_typing, list_of }
@@ -25,10 +26,10 @@ fn describe(found: Match) -> Text {
   "{label} {bracketed(found.marker.name, found.lit_in_name)}"
 }
 
-fn named(typed: Str) -> List<Text> { by_name(parse(reel).markers, typed).map(describe) }
+fn named(typed: Str) -> List<Text> { by_name(parse(reel).markers, Typed(typed)).map(describe) }
 
 fn numbered(digits: Str) -> List<Text> {
-  by_timecode(parse(reel).markers, digits, digits).map(describe)
+  by_timecode(parse(reel).markers, Typed(digits), digits).map(describe)
 }
 
 fn has_in_order(text: Str, typed: Str) -> Bool {
@@ -79,14 +80,14 @@ test "words that no name has in order still match" {
 
 test "scattered letters and digits are lit in a name that isn't ASCII" {
   list = parse("00:00:00;00 Été à Łódź 4½ 7").markers
-  expect by_name(list, "td").map(describe) == ["00:00:00;00 É[t]é à Łó[d]ź 4½ 7"]
-  expect by_timecode(list, "47", "47").map(describe) == ["00:00:00;00 Été à Łódź [4]½ [7]"]
+  expect by_name(list, Typed("td")).map(describe) == ["00:00:00;00 É[t]é à Łó[d]ź 4½ 7"]
+  expect by_timecode(list, Typed("47"), "47").map(describe) == ["00:00:00;00 Été à Łódź [4]½ [7]"]
 }
 
 test "what's lit after a dash is in its place, even where typed words share a letter" {
   list = parse("00:00:00;00 —한글 “cut” 47").markers
-  expect by_name(list, "ut u 글 한글").map(describe) == ["00:00:00;00 —[한글] “c[ut]” 47"]
-  expect by_timecode(list, "47", "47").map(describe) == ["00:00:00;00 —한글 “cut” [47]"]
+  expect by_name(list, Typed("ut u 글 한글")).map(describe) == ["00:00:00;00 —[한글] “c[ut]” 47"]
+  expect by_timecode(list, Typed("47"), "47").map(describe) == ["00:00:00;00 —한글 “cut” [47]"]
 }
 
 test "a name is listed once if it has the typed letters in order, and they're lit" (
@@ -95,7 +96,7 @@ test "a name is listed once if it has the typed letters in order, and they're li
 ) {
   list = markers_from(drawn)
   typed = spell(keys.first_items(3), "abc")
-  found = by_name(list, typed)
+  found = by_name(list, Typed(typed))
   expect in_order(found.map(hit => hit.marker))
     == in_order(list.filter(marker => has_in_order(marker.name.lower_ascii(), typed)))
 
@@ -110,7 +111,7 @@ test "in a long list, every match is listed once, even if names and frames repea
   })
 
   typed = each("", "shot", "t1", "ht12", "z7")
-  expect in_order(by_name(list, typed).map(hit => hit.marker))
+  expect in_order(by_name(list, Typed(typed)).map(hit => hit.marker))
     == in_order(list.filter(marker => has_in_order(marker.name.lower_ascii(), typed)))
 }
 
@@ -236,7 +237,7 @@ test "the fuzzy matches are listed once each, in groups, and keep their order in
     }
   }
 
-  expect by_name(list, write_out(typed, gap)) == expected
+  expect by_name(list, Typed(write_out(typed, gap))) == expected
 }
 
 // The order within a group
@@ -295,7 +296,7 @@ test "a marker is listed once if it has the typed digits in order, and they're l
 ) {
   list = markers_from(drawn)
   typed = "1" + spell(keys.first_items(2), "012")
-  found = by_timecode(list, typed, typed)
+  found = by_timecode(list, Typed(typed), typed)
   expect in_order(found.map(hit => hit.marker)) == in_order(list.filter(marker => {
     has_in_order("{label_of(marker.frame)}", typed) or has_in_order(marker.name, typed)
   }))

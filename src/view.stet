@@ -63,18 +63,18 @@ fn title(app: App) -> Text {
 
 // Returns true when Enter is pressed.
 fn search_field(edit state: Picker, edit is_clearing: Bool) -> Bool {
-  var typed = copy state.typed
-  is_entered = ui.text_input("search", edit typed, placeholder: "a name, or digits such as 10203")
+  var input = copy state.input
+  is_entered = ui.text_input("search", edit input, placeholder: "a name, or digits such as 10203")
 
   // The field's Ctrl-U clears only as far as the cursor. It still gets the key, a pass after the
   // handler below, so that its undo and yank work. Then whatever it has left is cleared.
-  if replace(edit is_clearing, false) { typed.clear() }
+  if replace(edit is_clearing, false) { input.clear() }
   ui.intercept_keys(event => {
     is_clearing = event is :key(:char('u'), :ctrl)
     false
   })
 
-  if typed != state.typed { state.search(typed) }
+  if input != state.input { state.search(input) }
   is_entered
 }
 

@@ -1,5 +1,3 @@
-import extra/fuzzy
-
 fn lit(typed: Str, name: Str) -> List<Size>? { match_beginnings(split(typed), split(name)) }
 
 test "a number has to be typed to its end" {
@@ -67,23 +65,4 @@ test "the characters of the name are lit, whatever their size once they're folde
   expect lit("eco z", "ÉCOLE Zoë") == some([0, 2, 3, 7])
   expect lit("한", unicode.nfd("한글")) == some([0, 3, 6])
   expect lit(unicode.nfd("한"), "한글") == some([0])
-}
-
-// The matcher is only ever given the typed text that can be seen.
-fn matches(typed: Str, name: Str) -> Bool {
-  fuzzy.query(unicode.lower_simple(visible(typed))).score(name) is not none
-}
-
-test "letters are folded together just if the fuzzy matcher takes them for each other" {
-  // These are the Latin, Greek, Cyrillic, Armenian, Hebrew and Arabic letters, and their accents.
-  var plain = Set<Text>()
-  for code in 0x21..0x700 {
-    letter = "{Char.of(u32(code)) else panic("these are all characters")}"
-    folded = fold(letter)
-    expect matches(letter, folded) and matches(folded, letter)
-    if not folded.is_empty() { plain.add(folded) }
-  }
-
-  all = plain.keys().join("")
-  for letter in plain { expect not matches(letter, all.replace(letter, "")) }
 }
