@@ -1,7 +1,7 @@
 // The picker's state: what's typed, the rows that it brings up, and which one is selected.
 import ./forms { Typed }
 import ./loose { Refusal }
-import ./markers { Marker, all_inside, in_timeline_order }
+import ./markers { Marker, all_inside }
 import ./search { Match }
 import ./timecode { FrameNumber, Label }
 import ./timeline { PreRoll, Timeline, whole_day }
@@ -217,7 +217,7 @@ spec fn lists_similar(rows: [Marker], markers: [Marker], typed: Typed, digits: S
   is_permutation(
     rows,
     markers.filter(marker => search.timecode_score(marker, typed, digits) is not none),
-  ) and if in_timeline_order(markers) { search.is_ranked(rows, typed, digits) }
+  ) and search.is_ranked(rows, typed, digits)
 }
 
 fn look_up(
@@ -233,7 +233,6 @@ fn look_up(
     others = markers.filter(marker => marker.frame != frame)
     here.is_prefix_of(listed(result.1))
       and lists_similar(listed(result.1)[here.size..], others, typed, loose.digits(typed.text))
-      and if in_timeline_order(markers) { in_timeline_order(others) }
   }
 
   claim if result.0 is :refused(:shape) {
@@ -276,9 +275,6 @@ fn look_up(
   rows = rows_at(markers, frame, digits) + rows_of(similar)
   spec here = markers.filter(marker => marker.frame == frame)
   prove listed(rows)[here.size..] == search.markers_of(similar)
-  prove if in_timeline_order(markers) {
-    in_timeline_order(markers.filter(marker => marker.frame != frame))
-  }
 
   (:timecode(label), rows)
 }
@@ -336,7 +332,7 @@ fn rows_at(markers: [Marker], frame: FrameNumber, digits: Str) -> List<Row> {
 
   here = markers.filter(marker => marker.frame == frame)
   if here.is_empty() { return [:frame(frame)] }
-  rows_of(here.map(marker => search.exact(marker, digits)))
+  rows_of(here.map(marker => search.at_typed_frame(marker, digits)))
 }
 
 fn rows_of(matches: [Match]) -> List<Row> {

@@ -1,7 +1,7 @@
 // Ranks markers by what's typed, and says which of their characters matched.
 import extra/fuzzy
 import ./forms { Name, Typed }
-import ./markers { Marker, in_timeline_order }
+import ./markers { Marker }
 import ./timecode { FrameNumber, label_of }
 import ./words
 
@@ -155,41 +155,56 @@ fn by_letters(markers: [Marker], typed: Typed) -> List<Match> {
   }
 
   query = typed.query()
-  var scored = List<(Int, Int, Match)>()
-  for index, marker in markers {
-    invariant scored.map(entry => entry.2.marker)
-      == markers[..index].filter(other => name_score(typed, other.name) is not none)
-    invariant every entry in scored {
-      name_score(typed, entry.2.marker.name) == some(entry.0)
-        and Name(entry.2.marker.name).seen_length() == entry.1
-    }
-
+  scored = markers.filter_map(marker => {
     name = Name(marker.name)
-    score = query.score(name.scored_form(typed)) else continue
-    length = name.seen_length()
-    scored.push((score, length, Match { marker, lit_in_name: name.lit_by(query) }))
+    score = try query.score(name.scored_form(typed))
+    found = Match { marker, lit_in_name: name.lit_by(query) }
+    Scored { found, score, tie_break: name.seen_length() }
+  })
+
+  prove scored.map(entry => entry.found.marker)
+    == markers.filter(marker => name_score(typed, marker.name) is not none)
+  prove every entry in scored {
+    name_score(typed, entry.found.marker.name) == some(entry.score)
+      and Name(entry.found.marker.name).seen_length() == entry.tie_break
   }
 
-  // A query with no letters matches even an empty name, and leaves the order as it is.
-  spec unsorted = scored
-  if query.score("") is none {
-    scored.sort_by_int(entry => entry.1)
-    scored.sort_by_int(entry => -1 - entry.0)
-    prove every j in 0..scored.size {
-      every i in 0..j {
-        scored[i].0 >= scored[j].0 and if scored[i].0 == scored[j].0 { scored[i].1 <= scored[j].1 }
+  if has_letters(query) { best_first(scored) } else { scored.map(entry => entry.found) }
+}
+
+// Whether there's something to look for. With nothing typed, or an accent alone, there isn't, and
+// the query matches even an empty name.
+fn has_letters(query: fuzzy.Query) -> Bool { query.score("") is none }
+
+// A higher score goes first, and of equal ones, the lower tie-break.
+data Scored { found: Match, score: Int, tie_break: Int }
+
+spec fn is_in_order(above: Scored, below: Scored) -> Bool {
+  above.score > below.score or (above.score == below.score and above.tie_break <= below.tie_break)
+}
+
+// Matches that tie in both keep their order.
+fn best_first(take scored: List<Scored>) -> List<Match> {
+  claim is_permutation(markers_of(result), (old scored).map(entry => entry.found.marker))
+  claim every below in 0..result.size {
+    every above in 0..below {
+      any better in old scored {
+        better.found == result[above] and any worse in old scored {
+          worse.found == result[below] and is_in_order(better, worse)
+        }
       }
     }
   }
 
-  prove every entry in scored {
-    name_score(typed, entry.2.marker.name) == some(entry.0)
-      and Name(entry.2.marker.name).seen_length() == entry.1
+  scored.sort_by_int(entry => entry.tie_break)
+  scored.sort_by_int(entry => -1 - entry.score)  // Unlike a plain minus, this can't overflow.
+  prove every below in 0..scored.size {
+    every above in 0..below { is_in_order(scored[above], scored[below]) }
   }
 
-  proof permutation_map(scored, unsorted, entry => entry.2.marker)
-  prove markers_of(scored.map(entry => entry.2)) == scored.map(entry => entry.2.marker)
-  scored.map(entry => entry.2)
+  proof permutation_map(scored, old scored, entry => entry.found.marker)
+  prove markers_of(scored.map(entry => entry.found)) == scored.map(entry => entry.found.marker)
+  scored.map(entry => entry.found)
 }
 
 // The better of a marker's two scores for a timecode, if it has either. This is for claims.
@@ -211,76 +226,43 @@ pub spec fn is_ranked(markers: [Marker], typed: Typed, digits: Str) -> Bool {
 }
 
 // Returns the markers that have a typed timecode's digits in their labels, or its text in their
-// names, with the best first. Ties keep their order.
+// names, with the best first. Ties go in timeline order.
 pub fn by_timecode(markers: [Marker], typed: Typed, digits: Str) -> List<Match> {
   claim is_permutation(
     markers_of(result),
     markers.filter(marker => timecode_score(marker, typed, digits) is not none),
   )
   claim every found in result { markers.has(found.marker) }
-  claim if in_timeline_order(markers) { is_ranked(markers_of(result), typed, digits) }
+  claim is_ranked(markers_of(result), typed, digits)
 
   label_query = fuzzy.query(digits)
   name_query = typed.query()
-  var scored = List<(Int, Match)>()
-  for index, marker in markers {
-    invariant scored.map(entry => entry.1.marker)
-      == markers[..index].filter(other => timecode_score(other, typed, digits) is not none)
-    invariant every entry in scored {
-      timecode_score(entry.1.marker, typed, digits) == some(entry.0)
-    }
-
-    invariant if in_timeline_order(markers) {
-      in_timeline_order(scored.map(entry => entry.1.marker))
-    }
-
-    invariant if in_timeline_order(markers) {
-      every entry in scored {
-        every later in index..markers.size { entry.1.marker.frame <= markers[later].frame }
-      }
-    }
-
+  scored = markers.filter_map(marker => {
     shown = label_digits(marker.frame)
     name = Name(marker.name)
-    scores = [label_query.score(shown), name_query.score(name.scored_form(typed))]
-    best = scores.filter_map(score => score).max() else continue
+    score = try higher(label_query.score(shown), name_query.score(name.scored_form(typed)))
     lit_in_label = label_query.match_offsets(shown).map(position => digit_offsets[position])
-    lit_in_name = name.lit_by(name_query)
-    scored.push((best, Match { marker, lit_in_label, lit_in_name }))
-  }
+    found = Match { marker, lit_in_label, lit_in_name: name.lit_by(name_query) }
+    Scored { found, score, tie_break: marker.frame }
+  })
 
-  spec unsorted = scored
-  prove if in_timeline_order(markers) {
-    every j in 0..scored.size {
-      every i in 0..j { scored[i].1.marker.frame <= scored[j].1.marker.frame }
-    }
-  }
-
-  scored.sort_by_int(entry => -1 - entry.0)  // Unlike a plain minus, this can't overflow.
+  prove scored.map(entry => entry.found.marker)
+    == markers.filter(marker => timecode_score(marker, typed, digits) is not none)
   prove every entry in scored {
-    timecode_score(entry.1.marker, typed, digits) == some(entry.0)
+    timecode_score(entry.found.marker, typed, digits) == some(entry.score)
+      and entry.found.marker.frame == entry.tie_break
   }
 
-  prove every j in 0..scored.size {
-    every i in 0..j { scored[i].0 >= scored[j].0 }
-  }
+  best_first(scored)
+}
 
-  prove if in_timeline_order(markers) {
-    every j in 0..scored.size {
-      every i in 0..j {
-        if scored[i].0 == scored[j].0 { scored[i].1.marker.frame <= scored[j].1.marker.frame }
-      }
-    }
-  }
-
-  proof permutation_map(scored, unsorted, entry => entry.1.marker)
-  prove markers_of(scored.map(entry => entry.1)) == scored.map(entry => entry.1.marker)
-  scored.map(entry => entry.1)
+fn higher(a: Int?, b: Int?) -> Int? {
+  if a is some(one) and b is some(other) { max(one, other) } else { a else b }
 }
 
 // The match for a marker that's at the typed timecode. Its digits are lit from the right, apart
 // from one that snapping has changed.
-pub fn exact(marker: Marker, digits: Str) -> Match {
+pub fn at_typed_frame(marker: Marker, digits: Str) -> Match {
   shown = label_digits(marker.frame)
   padded = digits.last_bytes(shown.size).pad_start(shown.size)
   var lit_in_label = List<Size>()

@@ -311,11 +311,11 @@ test "a marker is listed once if it has the typed digits in order, and they're l
   }
 }
 
-test "an exact match lights the typed digits, but not one that snapped" {
+test "a marker at the typed frame has the typed digits lit, but not one that snapped" {
   marker = Marker { frame: 1800, name: "A" }
-  expect describe(exact(marker, "10002")) == "00:0[1]:[00];[02] A"
-  expect describe(exact(marker, "10000")) == "00:0[1]:[00];[0]2 A"
-  expect describe(exact(marker, "000000010002")) == "[00]:[01]:[00];[02] A"
+  expect describe(at_typed_frame(marker, "10002")) == "00:0[1]:[00];[02] A"
+  expect describe(at_typed_frame(marker, "10000")) == "00:0[1]:[00];[0]2 A"
+  expect describe(at_typed_frame(marker, "000000010002")) == "[00]:[01]:[00];[02] A"
 }
 
 test "the rows below a timecode aren't ranked by their words, even if it's refused" {
