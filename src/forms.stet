@@ -110,7 +110,7 @@ table plain_form(char: Char) -> Char {
 // In UTF-8, each of those begins with this byte, so most names needn't be decoded.
 const first_byte: u8 = 0xe2
 
-fn plain(text: Str) -> Text {
+pub fn plain(text: Str) -> Text {
   claim if text.is_ascii() { result == text }
 
   if not text.bytes.has(first_byte) { return text }
@@ -120,9 +120,6 @@ fn plain(text: Str) -> Text {
 
   swapped
 }
-
-// Whether two texts, as they're written, differ at most in the style of their quotes and dashes.
-pub spec fn have_one_plain_form(a: Str, b: Str) -> Bool { plain(a) == plain(b) }
 
 // Invisible characters
 

@@ -344,7 +344,7 @@ fn rows_of(matches: [Match]) -> List<Row> {
 // The harm to rule out: typing one style of quote or dash, and landing where another wouldn't.
 pub proof fn typed_text_counts_as_its_plain_form(a: Picker, b: Picker) {
   require a.markers == b.markers and a.timeline == b.timeline and a.playhead == b.playhead
-  require forms.have_one_plain_form(a.input, b.input)
+  require forms.plain(a.input) == forms.plain(b.input)
 
   claim a.rows == b.rows
   claim if a.selected == b.selected and a.pre_roll == b.pre_roll {

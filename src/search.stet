@@ -5,45 +5,16 @@ import ./markers { Marker }
 import ./timecode { FrameNumber, label_of }
 import ./words
 
+part proofs/search
+
 // Where each of a label's eight digits is in its text, 00:00:00;00.
 const digit_offsets: [Size; 8] = [0, 1, 3, 4, 6, 7, 9, 10]
 
 // The lists hold the byte offsets of the characters that matched.
 pub data Match { marker: Marker, lit_in_label: List<Size> = [], lit_in_name: List<Size> = [] }
 
-pub spec fn markers_of(matches: [Match]) -> [Marker] { matches.map(found => found.marker) }
-
-// Whether a name is the typed words, apart from case, accents, spacing and the style of its quotes
-// and dashes. This is for claims.
-pub fn is_whole_name(typed: Typed, name: Str) -> Bool {
-  words.are_same(words.of_typed(typed), words.of_name(Name(name)))
-}
-
-// Whether it has the typed accents too. This is for claims as well.
-pub fn is_spelled_as_typed(typed: Typed, name: Str) -> Bool {
-  words.are_spelled_alike(words.of_typed(typed), words.of_name(Name(name)))
-}
-
-// Matches are listed in these groups, from the top down.
-type Group =
-  | spelled  // The name is the typed words, with just their accents.
-  | whole    // It's the typed words, with other accents.
-  | begun    // It has words that they begin, in order.
-  | rest
-
-// The group that a matching name belongs in. This is for claims too.
-fn group_of(typed: Typed, name: Str) -> Group {
-  if is_spelled_as_typed(typed, name) { return :spelled }
-  if is_whole_name(typed, name) { return :whole }
-  lit = words.match_beginnings(words.of_typed(typed), words.of_name(Name(name)))
-  if lit is none { :rest } else { :begun }
-}
-
-spec fn in_group(group: Group, typed: Typed, markers: [Marker]) -> [Marker] {
-  markers.filter(marker => group_of(typed, marker.name) == group)
-}
-
-// Returns the same markers as `by_letters`, in groups that each keep its order.
+// Returns the same markers as `by_letters`, grouped by how like the typed words their names are.
+// Each group keeps its order.
 pub fn by_name(markers: [Marker], typed: Typed) -> List<Match> {
   spec matched = markers_of(by_letters(markers, typed))
   spec has_words = not words.of_typed(typed).is_empty()
@@ -125,19 +96,6 @@ pub fn by_name(markers: [Marker], typed: Typed) -> List<Match> {
   spelled + whole + begun + rest
 }
 
-// How well a name matches, if it does. This is for claims.
-fn name_score(typed: Typed, name: Str) -> Int? {
-  typed.query().score(Name(name).scored_form(typed))
-}
-
-// Better matches go first, and those that match equally well go shortest first.
-spec fn may_go_above(typed: Typed, above: Str, below: Str) -> Bool {
-  name_score(typed, above) is some(better)
-    and name_score(typed, below) is some(worse)
-    and (better > worse
-      or (better == worse and Name(above).seen_length() <= Name(below).seen_length()))
-}
-
 // Returns the markers whose names have each typed word's letters, with the best first. Ties go to
 // the name that looks shorter. The order of the typed words makes no difference.
 fn by_letters(markers: [Marker], typed: Typed) -> List<Match> {
@@ -146,7 +104,7 @@ fn by_letters(markers: [Marker], typed: Typed) -> List<Match> {
     markers.filter(marker => name_score(typed, marker.name) is not none),
   )
   claim every found in result { markers.has(found.marker) }
-  claim if typed.query().score("") is none {
+  claim if asks_for_letters(typed) {
     every below in 0..result.size {
       every above in 0..below {
         may_go_above(typed, result[above].marker.name, result[below].marker.name)
@@ -179,10 +137,6 @@ fn has_letters(query: fuzzy.Query) -> Bool { query.score("") is none }
 // A higher score goes first, and of equal ones, the lower tie-break.
 data Scored { found: Match, score: Int, tie_break: Int }
 
-spec fn is_in_order(above: Scored, below: Scored) -> Bool {
-  above.score > below.score or (above.score == below.score and above.tie_break <= below.tie_break)
-}
-
 // Matches that tie in both keep their order.
 fn best_first(take scored: List<Scored>) -> List<Match> {
   claim is_permutation(markers_of(result), (old scored).map(entry => entry.found.marker))
@@ -205,24 +159,6 @@ fn best_first(take scored: List<Scored>) -> List<Match> {
   proof permutation_map(scored, old scored, entry => entry.found.marker)
   prove markers_of(scored.map(entry => entry.found)) == scored.map(entry => entry.found.marker)
   scored.map(entry => entry.found)
-}
-
-// The better of a marker's two scores for a timecode, if it has either. This is for claims.
-pub fn timecode_score(marker: Marker, typed: Typed, digits: Str) -> Int? {
-  in_name = typed.query().score(Name(marker.name).scored_form(typed))
-  in_label = fuzzy.query(digits).score(label_digits(marker.frame)) else return in_name
-  max(in_label, in_name else in_label)
-}
-
-// Better matches go first, and those that match equally well go in timeline order.
-pub spec fn is_ranked(markers: [Marker], typed: Typed, digits: Str) -> Bool {
-  every below in 0..markers.size {
-    every above in 0..below {
-      timecode_score(markers[above], typed, digits) is some(better)
-        and timecode_score(markers[below], typed, digits) is some(worse)
-        and (better > worse or (better == worse and markers[above].frame <= markers[below].frame))
-    }
-  }
 }
 
 // Returns the markers that have a typed timecode's digits in their labels, or its text in their
@@ -277,12 +213,4 @@ pub fn at_typed_frame(marker: Marker, digits: Str) -> Match {
 fn label_digits(frame: FrameNumber) -> Text {
   label = "{label_of(frame)}"
   digit_offsets.map(offset => label[offset..offset + 1]).join("")
-}
-
-// The style of a name's quotes and dashes changes neither its group nor its score for a timecode.
-pub proof fn a_name_counts_as_its_plain_form(a: Marker, b: Marker, typed: Typed, digits: Str) {
-  require a.frame == b.frame and forms.have_one_plain_form(a.name, b.name)
-
-  claim group_of(typed, a.name) == group_of(typed, b.name)
-  claim timecode_score(a, typed, digits) == timecode_score(b, typed, digits)
 }
