@@ -7,9 +7,12 @@ import ./timecode { FrameNumber, Label }
 import ./timeline { PreRoll, Timeline, whole_day }
 import ./words
 
+// Why a timecode or a step is refused: for one of its fields, or for leaving the timeline.
+pub type Reason = bad_field(Refusal) | outside
+
 // What the typed text was taken to mean. The label has the hour that was taken, and may be one
 // that's skipped.
-pub type Reading = name | timecode(Label) | refused(Refusal) | outside | step
+pub type Reading = name | timecode(Label) | refused(Reason) | step
 
 spec fn is_reading_of(
   reading: Reading,
@@ -25,10 +28,11 @@ spec fn is_reading_of(
       loose.spells(text, written)
         and timeline.place(written, loose.reaches_hours(text)) == some(label)
     }
-    :outside => any written: Label {
+    :refused(:outside) => any written: Label {
       loose.spells(text, written) and timeline.place(written, loose.reaches_hours(text)) is none
     }
-    :refused(refusal) => loose.looks_like_timecode(text) and loose.has_fault(text, refusal)
+    :refused(:bad_field(refusal)) =>
+      loose.looks_like_timecode(text) and loose.has_fault(text, refusal)
   }
 }
 
@@ -37,16 +41,14 @@ pub type Row =
   // The frame of a typed timecode or step, if it has no marker.
   | frame(FrameNumber)
   // A refusal has a row so that it's selected, and Enter can't land on a marker that looks similar.
-  | refused(Refusal)
-  // The refusal of a jump that would leave the timeline.
-  | outside
+  | refused(Reason)
 
 // The frame whose label the row begins with.
 pub fn Row.own_frame(self) -> FrameNumber? {
   match self {
     :marker(found) => found.marker.frame
     :frame(frame) => frame
-    :refused(_) | :outside => none
+    :refused(_) => none
   }
 }
 
@@ -150,7 +152,7 @@ pub fn Picker.select(edit self, row: Size) {
 pub fn Picker.search(edit self, input: Str) {
   // Whatever the markers are, a timecode leads to its own frame, and a refused one leads nowhere.
   claim if @reading is :timecode(label) { @destination() == some(label.snapped().frame_number()) }
-  claim if @reading is :refused(_) | :outside { @destination() is none }
+  claim if @reading is :refused(_) { @destination() is none }
 
   // The same, from the text itself, so that no slip in reading it can move the jump.
   spec typed = Typed(input)
@@ -172,10 +174,15 @@ pub fn Picker.search(edit self, input: Str) {
     if @timeline == whole_day and loose.spells(text, label) { @reading == :timecode(label) }
   }
 
+  // A timecode's rows are those that `timecode_rows` makes claims about.
+  claim if @reading is :timecode(_) | :refused(_) {
+    (@reading, @rows) == timecode_rows(@markers, @timeline, typed)
+  }
+
   // A step's rows are those that `step_rows` makes claims about, and no pre-roll moves its jump.
   claim if @reading is :step { @destination() == @rows[0].own_frame() }
   claim if @reading is :step {
-    @playhead is some(from) and @rows == step_rows(@markers, @timeline, from, typed)
+    @playhead is some(playhead) and @rows == step_rows(@markers, @timeline, playhead, typed)
   }
 
   // A name has a row for each of its matches, in their order.
@@ -213,19 +220,35 @@ pub fn Picker.search(edit self, input: Str) {
 }
 
 // Whether these rows have each marker that matches a timecode once, and no others, in their ranks.
-spec fn lists_similar(rows: [Marker], markers: [Marker], typed: Typed, digits: Str) -> Bool {
+spec fn lists_similar(rows: [Marker], markers: [Marker], typed: Typed, digits: Str?) -> Bool {
   is_permutation(
     rows,
     markers.filter(marker => search.timecode_score(marker, typed, digits) is not none),
   ) and search.is_ranked(rows, typed, digits)
 }
 
+// Tells steps, timecodes and names apart, and returns the rows for whichever was typed.
 fn look_up(
   markers: [Marker],
   timeline: Timeline,
   playhead: FrameNumber?,
   typed: Typed,
 ) -> (Reading, List<Row>) {
+  claim if all_inside(markers, timeline) { stay_inside(result.1, timeline) }
+
+  if playhead is some(frame) and loose.is_step(typed.text) {
+    return (:step, step_rows(markers, timeline, frame, typed))
+  }
+
+  if loose.is_timecode(typed.text) { return timecode_rows(markers, timeline, typed) }
+  (:name, rows_of(search.by_name(markers, typed)))
+}
+
+// Returns how a timecode was read, and its rows: where it lands or why it's refused, and then the
+// other markers that it matches.
+fn timecode_rows(markers: [Marker], timeline: Timeline, typed: Typed) -> (Reading, List<Row>) {
+  require loose.is_timecode(typed.text)
+
   // The markers on a typed frame come first, and then the others that match.
   claim if result.0 is :timecode(label) {
     frame = label.snapped().frame_number()
@@ -235,52 +258,47 @@ fn look_up(
       and lists_similar(listed(result.1)[here.size..], others, typed, loose.digits(typed.text))
   }
 
-  claim if result.0 is :refused(:shape) {
-    lists_similar(listed(result.1), markers, typed, typed.text)
+  claim if result.0 is :refused(:bad_field(:shape)) {
+    lists_similar(listed(result.1), markers, typed, none)
   }
 
-  claim if result.0 is :refused(refusal) and refusal is not :shape {
-    lists_similar(listed(result.1), markers, typed, loose.digits(typed.text))
-  }
-
-  claim if result.0 is :outside {
+  claim if result.0 is :refused(reason) and reason is not :bad_field(:shape) {
     lists_similar(listed(result.1), markers, typed, loose.digits(typed.text))
   }
 
   claim if all_inside(markers, timeline) { stay_inside(result.1, timeline) }
 
-  if playhead is some(from) and loose.is_step(typed.text) {
-    return (:step, step_rows(markers, timeline, from, typed))
-  }
-
-  if not loose.is_timecode(typed.text) { return (:name, rows_of(search.by_name(markers, typed))) }
+  // Text with a long field or a fifth one has no digits to look for in labels.
+  digits: Text? = loose.digits(typed.text) catch _ { none }
 
   // A timecode that's refused still finds markers, such as "Take 45".
-  digits = loose.digits(typed.text) catch refusal {
-    // With its separators left in, it can only match names.
-    similar = search.by_timecode(markers, typed, digits: typed.text)
-    return (:refused(refusal), [Row.refused(refusal)] + rows_of(similar))
+  label = timecode_target(timeline, typed.text) catch reason {
+    return (:refused(reason), refusal_rows(reason, search.by_timecode(markers, typed, digits)))
   }
-
-  written = loose.read_label(typed.text) catch refusal {
-    similar = search.by_timecode(markers, typed, digits)
-    return (:refused(refusal), [Row.refused(refusal)] + rows_of(similar))
-  }
-
-  label = timeline.place(written, loose.has_hours(typed.text))
-    else return (:outside, [Row.outside] + rows_of(search.by_timecode(markers, typed, digits)))
 
   frame = label.snapped().frame_number()
-  similar = search.by_timecode(markers.filter(marker => marker.frame != frame), typed, digits)
-  rows = rows_at(markers, frame, digits) + rows_of(similar)
-  spec here = markers.filter(marker => marker.frame == frame)
-  prove listed(rows)[here.size..] == search.markers_of(similar)
+  label_digits = digits else panic("it was read as a label")
+  on_frame = markers.filter(marker => marker.frame == frame)
+  others = markers.filter(marker => marker.frame != frame)
+  first = frame_rows(frame, on_frame.map(marker => search.at_typed_frame(marker, label_digits)))
+  (:timecode(label), first + rows_of(search.by_timecode(others, typed, digits)))
+}
 
-  (:timecode(label), rows)
+// The label that a timecode stands for, with the hour that it takes. Fails with a Reason.
+fn timecode_target(timeline: Timeline, text: Str) -> Label {
+  require loose.is_timecode(text)
+
+  written = loose.read_label(text) catch refusal { fail Reason.bad_field(refusal) }
+  timeline.place(written, loose.has_hours(text)) else fail Reason.outside
 }
 
 // Returns where a step lands or why it's refused, and then the other markers that it names.
-fn step_rows(markers: [Marker], timeline: Timeline, from: FrameNumber, typed: Typed) -> List<Row> {
+fn step_rows(
+  markers: [Marker],
+  timeline: Timeline,
+  playhead: FrameNumber,
+  typed: Typed,
+) -> List<Row> {
   require loose.is_step(typed.text)
 
   // It goes its whole length, or else nowhere.
@@ -288,10 +306,10 @@ fn step_rows(markers: [Marker], timeline: Timeline, from: FrameNumber, typed: Ty
   claim every label: Label {
     if loose.spells(typed.text.bytes[1..], label) {
       frames = label.snapped().frame_number()
-      target = if typed.text[0] == '+' { from + frames } else { from - frames }
+      target = if typed.text[0] == '+' { playhead + frames } else { playhead - frames }
       match result[0].own_frame() {
         some(frame) => frame == target and timeline.start <= target <= timeline.end
-        none => result[0] is :outside and not timeline.start <= target <= timeline.end
+        none => result[0] is :refused(:outside) and not timeline.start <= target <= timeline.end
       }
     }
   }
@@ -301,7 +319,7 @@ fn step_rows(markers: [Marker], timeline: Timeline, from: FrameNumber, typed: Ty
   }
 
   claim every refusal: Refusal {
-    if loose.has_fault(typed.text.bytes[1..], refusal) { result[0] is :refused(_) }
+    if loose.has_fault(typed.text.bytes[1..], refusal) { result[0] is :refused(:bad_field(_)) }
   }
 
   claim listed(result) == match result[0].own_frame() {
@@ -312,27 +330,41 @@ fn step_rows(markers: [Marker], timeline: Timeline, from: FrameNumber, typed: Ty
 
   claim if all_inside(markers, timeline) { stay_inside(result, timeline) }
 
-  length = loose.read_step(typed.text) catch refusal {
-    return [Row.refused(refusal)] + rows_of(search.by_name(markers, typed))
+  frame = step_target(timeline, playhead, typed.text) catch reason {
+    return refusal_rows(reason, search.by_name(markers, typed))
   }
 
-  frame = timeline.frame_at(timeline.number_of(from) + length)
-    else return [Row.outside] + rows_of(search.by_name(markers, typed))
+  on_frame = markers.filter(marker => marker.frame == frame)
+  others = markers.filter(marker => marker.frame != frame)
 
   // A step's digits aren't those of the label that it lands on, so none are lit.
-  others = markers.filter(marker => marker.frame != frame)
-  rows_at(markers, frame, digits: "") + rows_of(search.by_name(others, typed))
+  first = frame_rows(frame, on_frame.map(marker => Match { marker }))
+  first + rows_of(search.by_name(others, typed))
 }
 
-// Returns the markers at a typed frame, or else the frame itself.
-fn rows_at(markers: [Marker], frame: FrameNumber, digits: Str) -> List<Row> {
+// The frame that a step lands on. Fails with a Reason.
+fn step_target(timeline: Timeline, playhead: FrameNumber, text: Str) -> FrameNumber {
+  require loose.is_step(text)
+
+  length = loose.read_step(text) catch refusal { fail Reason.bad_field(refusal) }
+  timeline.frame_at(timeline.number_of(playhead) + length) else fail Reason.outside
+}
+
+// Returns the markers on a typed frame, or else the frame itself.
+fn frame_rows(frame: FrameNumber, on_frame: [Match]) -> List<Row> {
+  proved require every found in on_frame { found.marker.frame == frame }
+
   claim result.size > 0 and result[0].own_frame() == some(frame)
-  claim listed(result) == markers.filter(marker => marker.frame == frame)
+  claim listed(result) == search.markers_of(on_frame)
   claim every row in result { row.own_frame() == some(frame) }
 
-  here = markers.filter(marker => marker.frame == frame)
-  if here.is_empty() { return [:frame(frame)] }
-  rows_of(here.map(marker => search.at_typed_frame(marker, digits)))
+  if on_frame.is_empty() { [:frame(frame)] } else { rows_of(on_frame) }
+}
+
+fn refusal_rows(reason: Reason, matches: [Match]) -> List<Row> {
+  claim listed(result) == search.markers_of(matches)
+
+  [Row.refused(reason)] + rows_of(matches)
 }
 
 fn rows_of(matches: [Match]) -> List<Row> {
@@ -364,17 +396,17 @@ pub proof fn a_pre_roll_changes_no_row(a: Picker, b: Picker) {
 pub proof fn the_opposite_step_comes_back(
   markers: [Marker],
   timeline: Timeline,
-  from: FrameNumber,
+  playhead: FrameNumber,
   there: Typed,
   back: Typed,
 ) {
-  require timeline.has(from), loose.is_step(there.text), loose.is_step(back.text)
+  require timeline.has(playhead), loose.is_step(there.text), loose.is_step(back.text)
   require back.text[0] != there.text[0] and back.text.bytes[1..] == there.text.bytes[1..]
 
-  claim if step_rows(markers, timeline, from, there) returns first {
+  claim if step_rows(markers, timeline, playhead, there) returns first {
     if first[0].own_frame() is some(landed) {
       if step_rows(markers, timeline, landed, back) returns second {
-        second[0].own_frame() == some(from)
+        second[0].own_frame() == some(playhead)
       }
     }
   }

@@ -219,7 +219,7 @@ test "a step is never cut short, and the opposite step comes back" (frames: [Fra
 
     picker = Picker.new([], shorter, from)
     picker.search("{there}{length}")
-    expect picker.rows == [:outside]
+    expect picker.rows == [:refused(:outside)]
   }
 }
 

@@ -162,8 +162,9 @@ fn best_first(take scored: List<Scored>) -> List<Match> {
 }
 
 // Returns the markers that have a typed timecode's digits in their labels, or its text in their
-// names, with the best first. Ties go in timeline order.
-pub fn by_timecode(markers: [Marker], typed: Typed, digits: Str) -> List<Match> {
+// names, with the best first. Ties go in timeline order. With no digits, just the names are
+// searched.
+pub fn by_timecode(markers: [Marker], typed: Typed, digits: Str?) -> List<Match> {
   claim is_permutation(
     markers_of(result),
     markers.filter(marker => timecode_score(marker, typed, digits) is not none),
@@ -171,13 +172,14 @@ pub fn by_timecode(markers: [Marker], typed: Typed, digits: Str) -> List<Match> 
   claim every found in result { markers.has(found.marker) }
   claim is_ranked(markers_of(result), typed, digits)
 
-  label_query = fuzzy.query(digits)
+  label_query = digits.map(wanted => fuzzy.query(wanted))
   name_query = typed.query()
   scored = markers.filter_map(marker => {
     shown = label_digits(marker.frame)
     name = Name(marker.name)
-    score = try higher(label_query.score(shown), name_query.score(name.scored_form(typed)))
-    lit_in_label = label_query.match_offsets(shown).map(position => digit_offsets[position])
+    score = try higher(label_query?.score(shown), name_query.score(name.scored_form(typed)))
+    positions = label_query?.match_offsets(shown) else []
+    lit_in_label = positions.map(position => digit_offsets[position])
     found = Match { marker, lit_in_label, lit_in_name: name.lit_by(name_query) }
     Scored { found, score, tie_break: marker.frame }
   })

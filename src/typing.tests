@@ -38,8 +38,8 @@ fn name_on(row: Row) -> Text {
   match row {
     :marker(found) => copy found.marker.name
     :frame(frame) => "frame {frame}"
-    :refused(refusal) => "refused {refusal.name}"
-    :outside => "outside"
+    :refused(:bad_field(refusal)) => "refused {refusal.name}"
+    :refused(:outside) => "outside"
   }
 }
 

@@ -121,8 +121,8 @@ fn show_row(state: Picker, index: Size) {
       [Run { text: "{label_of(frame)}" }],
       [Run { text: "Go to this frame", style: Style { italic: true } }],
     )
-    :refused(refusal) => ui.label("Refused: {refusal.message}", style: error)
-    :outside => ui.label("Refused: the timeline runs from {timeline}", style: error)
+    :refused(:bad_field(refusal)) => ui.label("Refused: {refusal.message}", style: error)
+    :refused(:outside) => ui.label("Refused: the timeline runs from {timeline}", style: error)
   }
 }
 

@@ -54,14 +54,15 @@ fn asks_for_letters(typed: Typed) -> Bool { typed.query().score("") is none }
 // Timecodes
 
 // The better of a marker's two scores for a timecode, if it has either.
-pub fn timecode_score(marker: Marker, typed: Typed, digits: Str) -> Int? {
+pub fn timecode_score(marker: Marker, typed: Typed, digits: Str?) -> Int? {
   in_name = typed.query().score(Name(marker.name).scored_form(typed))
-  in_label = fuzzy.query(digits).score(label_digits(marker.frame)) else return in_name
+  wanted = digits else return in_name
+  in_label = fuzzy.query(wanted).score(label_digits(marker.frame)) else return in_name
   max(in_label, in_name else in_label)
 }
 
 // Better matches go first, and those that match equally well go in timeline order.
-pub spec fn is_ranked(markers: [Marker], typed: Typed, digits: Str) -> Bool {
+pub spec fn is_ranked(markers: [Marker], typed: Typed, digits: Str?) -> Bool {
   every below in 0..markers.size {
     every above in 0..below {
       timecode_score(markers[above], typed, digits) is some(better)
@@ -78,7 +79,7 @@ spec fn is_in_order(above: Scored, below: Scored) -> Bool {
 }
 
 // The style of a name's quotes and dashes changes neither its group nor its score for a timecode.
-pub proof fn a_name_counts_as_its_plain_form(a: Marker, b: Marker, typed: Typed, digits: Str) {
+pub proof fn a_name_counts_as_its_plain_form(a: Marker, b: Marker, typed: Typed, digits: Str?) {
   require a.frame == b.frame and forms.plain(a.name) == forms.plain(b.name)
 
   claim group_of(typed, a.name) == group_of(typed, b.name)
