@@ -5,7 +5,8 @@ import ./markers { Marker, all_inside }
 import ./search { Match }
 import ./timecode { FrameNumber, Label }
 import ./timeline { PreRoll, Timeline, whole_day }
-import ./words
+
+part proofs/picker
 
 // Why a timecode or a step is refused: for one of its fields, or for leaving the timeline.
 pub type Reason = bad_field(Refusal) | outside
@@ -13,28 +14,6 @@ pub type Reason = bad_field(Refusal) | outside
 // What the typed text was taken to mean. The label has the hour that was taken, and may be one
 // that's skipped.
 pub type Reading = name | timecode(Label) | refused(Reason) | step
-
-spec fn is_reading_of(
-  reading: Reading,
-  text: [u8],
-  timeline: Timeline,
-  has_playhead: Bool,
-) -> Bool {
-  match reading {
-    :name =>
-      not loose.looks_like_timecode(text) and not (has_playhead and loose.looks_like_step(text))
-    :step => has_playhead and loose.looks_like_step(text)
-    :timecode(label) => any written: Label {
-      loose.spells(text, written)
-        and timeline.place(written, loose.reaches_hours(text)) == some(label)
-    }
-    :refused(:outside) => any written: Label {
-      loose.spells(text, written) and timeline.place(written, loose.reaches_hours(text)) is none
-    }
-    :refused(:bad_field(refusal)) =>
-      loose.looks_like_timecode(text) and loose.has_fault(text, refusal)
-  }
-}
 
 pub type Row =
   | marker(Match)
@@ -49,17 +28,6 @@ pub fn Row.own_frame(self) -> FrameNumber? {
     :marker(found) => found.marker.frame
     :frame(frame) => frame
     :refused(_) => none
-  }
-}
-
-// The markers that have rows, from the top down.
-spec fn listed(rows: [Row]) -> [Marker] {
-  rows.flat_map(row => if row is :marker(found) { [found.marker] } else { [] })
-}
-
-spec fn stay_inside(rows: [Row], timeline: Timeline) -> Bool {
-  every row in rows {
-    if row.own_frame() is some(frame) { timeline.start <= frame <= timeline.end }
   }
 }
 
@@ -79,7 +47,7 @@ pub type Picker {
   // The harm to rule out: a row that would send the player outside its timeline.
   claim stay_inside(@rows, @timeline)
 
-  // The rows are never stale, so what `look_up` claims is true of any picker.
+  // The rows are never stale, so what's proved of `look_up` is true of any picker.
   claim (@reading, @rows) == look_up(@markers, @timeline, @playhead, Typed(@input))
 
 pub fn Picker.new(
@@ -150,81 +118,14 @@ pub fn Picker.select(edit self, row: Size) {
 
 // Replaces the typed text, and selects the first of its rows.
 pub fn Picker.search(edit self, input: Str) {
-  // Whatever the markers are, a timecode leads to its own frame, and a refused one leads nowhere.
-  claim if @reading is :timecode(label) { @destination() == some(label.snapped().frame_number()) }
-  claim if @reading is :refused(_) { @destination() is none }
-
-  // The same, from the text itself, so that no slip in reading it can move the jump.
-  spec typed = Typed(input)
-  spec text = typed.text
-  claim is_reading_of(@reading, text, @timeline, @playhead is not none)
-  claim every label: Label {
-    if loose.spells(text, label) {
-      @destination() == @timeline.place(label, loose.reaches_hours(text))
-        .map(placed => placed.snapped().frame_number())
-    }
-  }
-
-  claim if loose.looks_like_timecode(text) and @destination() is not none {
-    @reading is :timecode(_)
-  }
-
-  // If the timeline is the whole day, missing hours are zero, and no label is outside it.
-  claim every label: Label {
-    if @timeline == whole_day and loose.spells(text, label) { @reading == :timecode(label) }
-  }
-
-  // A timecode's rows are those that `timecode_rows` makes claims about.
-  claim if @reading is :timecode(_) | :refused(_) {
-    (@reading, @rows) == timecode_rows(@markers, @timeline, typed)
-  }
-
-  // A step's rows are those that `step_rows` makes claims about, and no pre-roll moves its jump.
-  claim if @reading is :step { @destination() == @rows[0].own_frame() }
-  claim if @reading is :step {
-    @playhead is some(playhead) and @rows == step_rows(@markers, @timeline, playhead, typed)
-  }
-
-  // A name has a row for each of its matches, in their order.
-  claim if @reading is :name {
-    listed(@rows) == search.markers_of(search.by_name(@markers, typed))
-  }
-
-  // If a marker with the very name that was typed is listed, Enter leads to one with that name,
-  // less the pre-roll.
-  claim if @reading is :name and not words.of_typed(typed).is_empty() {
-    every row in @rows {
-      if row is :marker(found) and search.is_whole_name(typed, found.marker.name) {
-        @rows[0] is :marker(first)
-          and search.is_whole_name(typed, first.marker.name)
-          and @destination() == some(max(first.marker.frame - @pre_roll, @timeline.start))
-      }
-    }
-  }
-
-  // And if it has the very accents that were typed, so has the one that Enter leads to.
-  claim if @reading is :name and not words.of_typed(typed).is_empty() {
-    every row in @rows {
-      if row is :marker(found) and search.is_spelled_as_typed(typed, found.marker.name) {
-        @rows[0] is :marker(first) and search.is_spelled_as_typed(typed, first.marker.name)
-      }
-    }
-  }
-
+  // The lemmas in proofs/picker.stet go on from this to where Enter leads.
+  claim is_just_searched(self)
   claim @input == input and @selected == 0 and @markers == old @markers
   claim @timeline == old @timeline and @playhead == old @playhead and @pre_roll == old @pre_roll
 
   @input = input
   @selected = 0
   (@reading, @rows) = look_up(@markers, @timeline, @playhead, Typed(input))
-}
-
-// Whether these rows have each marker that matches a timecode once, and no others, in their ranks.
-spec fn lists_similar(rows: [Marker], markers: [Marker], typed: Typed, digits: Str?) -> Bool {
-  is_permutation(
-    rows,
-    markers.filter(marker => search.timecode_score(marker, typed, digits) is not none),
-  ) and search.is_ranked(rows, typed, digits)
 }
 
 // Tells steps, timecodes and names apart, and returns the rows for whichever was typed.
@@ -248,6 +149,13 @@ fn look_up(
 // other markers that it matches.
 fn timecode_rows(markers: [Marker], timeline: Timeline, typed: Typed) -> (Reading, List<Row>) {
   require loose.is_timecode(typed.text)
+
+  // The first row is the frame that the timecode was read as, or else its refusal.
+  claim result.0 is :timecode(_) | :refused(_)
+  claim is_reading_of(result.0, typed.text, timeline, has_playhead: false)
+  claim result.1.size > 0
+    and result.1[0].own_frame()
+      == if result.0 is :timecode(label) { some(label.snapped().frame_number()) } else { none }
 
   // The markers on a typed frame come first, and then the others that match.
   claim if result.0 is :timecode(label) {
@@ -281,7 +189,13 @@ fn timecode_rows(markers: [Marker], timeline: Timeline, typed: Typed) -> (Readin
   on_frame = markers.filter(marker => marker.frame == frame)
   others = markers.filter(marker => marker.frame != frame)
   first = frame_rows(frame, on_frame.map(marker => search.at_typed_frame(marker, label_digits)))
-  (:timecode(label), first + rows_of(search.by_timecode(others, typed, digits)))
+  below = rows_of(search.by_timecode(others, typed, digits))
+  prove if all_inside(markers, timeline) {
+    stay_inside(first, timeline) and stay_inside(below, timeline)
+  }
+
+  prove listed(first + below)[on_frame.size..] == listed(below)
+  (:timecode(label), first + below)
 }
 
 // The label that a timecode stands for, with the hour that it takes. Fails with a Reason.
@@ -362,7 +276,11 @@ fn frame_rows(frame: FrameNumber, on_frame: [Match]) -> List<Row> {
 }
 
 fn refusal_rows(reason: Reason, matches: [Match]) -> List<Row> {
+  claim result.size > 0 and result[0] == :refused(reason)
   claim listed(result) == search.markers_of(matches)
+  claim every row in result {
+    row == :refused(reason) or (row is :marker(found) and matches.has(found))
+  }
 
   [Row.refused(reason)] + rows_of(matches)
 }
@@ -371,43 +289,4 @@ fn rows_of(matches: [Match]) -> List<Row> {
   claim listed(result) == search.markers_of(matches)
 
   matches.map(found => Row.marker(found))
-}
-
-// The harm to rule out: typing one style of quote or dash, and landing where another wouldn't.
-pub proof fn typed_text_counts_as_its_plain_form(a: Picker, b: Picker) {
-  require a.markers == b.markers and a.timeline == b.timeline and a.playhead == b.playhead
-  require forms.plain(a.input) == forms.plain(b.input)
-
-  claim a.rows == b.rows
-  claim if a.selected == b.selected and a.pre_roll == b.pre_roll {
-    a.destination() == b.destination()
-  }
-}
-
-// The harm to rule out: a pre-roll that hides a marker, moves its row or changes what's lit.
-pub proof fn a_pre_roll_changes_no_row(a: Picker, b: Picker) {
-  require a.markers == b.markers and a.timeline == b.timeline and a.playhead == b.playhead
-  require a.input == b.input
-
-  claim a.rows == b.rows and a.reading == b.reading
-}
-
-// The harm to rule out: stepping one way and then the other, and ending up on another frame.
-pub proof fn the_opposite_step_comes_back(
-  markers: [Marker],
-  timeline: Timeline,
-  playhead: FrameNumber,
-  there: Typed,
-  back: Typed,
-) {
-  require timeline.has(playhead), loose.is_step(there.text), loose.is_step(back.text)
-  require back.text[0] != there.text[0] and back.text.bytes[1..] == there.text.bytes[1..]
-
-  claim if step_rows(markers, timeline, playhead, there) returns first {
-    if first[0].own_frame() is some(landed) {
-      if step_rows(markers, timeline, landed, back) returns second {
-        second[0].own_frame() == some(playhead)
-      }
-    }
-  }
 }
