@@ -1,6 +1,5 @@
 // Which stretch of a long name its row shows.
 import extra/term_ui as ui
-import extra/tui
 import ./helpers { ctrl_u }
 import ./screen { Screen, chosen_row, drawn_rows, lit_lines }
 

@@ -1,15 +1,16 @@
 // What the screen shows, and what each key does.
-import unicode
 import extra/term_ui as ui
 import extra/tui { Run, Style }
 import ./markers { MarkerList, all_inside }
 import ./picker { Picker }
+import ./search { Match }
+import ./stretch { Character }
 import ./timecode { FrameNumber, label_of }
 import ./timeline { PreRoll }
 
-const plain = Style {}
 const muted = Style { dim: true }
 const lit = Style { color: :yellow, bold: true, underline: true }
+const unlit = Style {}
 const notice = Style { color: :cyan }
 const warning = Style { color: :magenta }
 const error = Style { color: :red, bold: true }
@@ -109,73 +110,67 @@ fn show_row(state: Picker, index: Size) {
   match state.rows[index] {
     :marker(found) => {
       landing = state.landing(index) else panic("a marker's row leads somewhere")
-      destination_row(
-        timeline.number_of(landing),
-        lit_runs("{label_of(found.marker.frame)}", found.lit_in_label),
-        lit_runs(found.marker.name, found.lit_in_name),
-        from: if landing != found.marker.frame { landing } else { none },
-      )
+      var cells = List<Cell>()
+      if landing != found.marker.frame { cells.push(landing_cell(landing)) }
+      cells.push(number_cell(timeline.number_of(landing)))
+
+      label = label_cell(found.marker.frame, found.lit_in_label)
+      destination_row(label, columns => name_runs(found, columns), cells)
     }
     :frame(frame) => destination_row(
-      timeline.number_of(frame),
-      [Run { text: "{label_of(frame)}" }],
-      [Run { text: "Go to this frame", style: Style { italic: true } }],
+      label_cell(frame),
+      _ => [Run { text: "Go to this frame", style: Style { italic: true } }],
+      [number_cell(timeline.number_of(frame))],
     )
     :refused(:bad_field(refusal)) => ui.label("Refused: {refusal.message}", style: error)
     :refused(:outside) => ui.label("Refused: the timeline runs from {timeline}", style: error)
   }
 }
 
-fn destination_row(number: Size, label: List<Run>, name: List<Run>, from: FrameNumber? = none) {
-  landing = from.map(frame => "from {label_of(frame)}")
-  beside_name =
-    label_columns + gap + gap + number_columns + (landing.map(text => text.size + gap) else 0)
-
+// The name has the columns that the cells leave, and `name_in` is told how many that is.
+fn destination_row(before: Cell, name_in: fn(Int) -> List<Run>, after: [Cell]) {
+  beside_name = before.columns() + gap + after.sum(cell => gap + cell.columns())
   ui.with_size(height: :fixed(1), (columns, _) => ui.row(gap: gap, () => {
-    ui.styled_text(label, wraps: false, width: :fixed(label_columns))
-    ui.styled_text(with_lit_in_view(name, columns - beside_name), wraps: false, width: :fill)
-    if landing is some(text) { ui.label(text) }
-
-    // The space keeps the number clear of the scrollbar.
-    ui.label("{number} ", align: :right, width: :fixed(number_columns))
+    before.show()
+    ui.styled_text(name_in(columns - beside_name), wraps: false, width: :fill)
+    for cell in after { cell.show() }
   }))
 }
 
-// A name that's too wide is cut at its end as it's drawn. If that would hide a lit character, this
-// cuts its start too. Each run is one character.
-fn with_lit_in_view(name: [Run], columns: Int) -> List<Run> {
-  first = name.find_where(run => run.style == lit) else return name
-  last = name.find_last_where(run => run.style == lit) else first
+// A part of a row that's beside the name. With no fixed width, it's as wide as its text, and is cut
+// if the row is too narrow.
+data Cell { runs: List<Run>, fixed_width: Size? = none, align: ui.Align = :left }
 
-  // Whatever follows the last lit character needs a column, for its "…".
-  after = tui.row_width(name[last + 1..])
-  room = columns - min(after, 1)
-  if tui.row_width(name[..last + 1]) <= room { return name }
+fn Cell.columns(self) -> Size { @fixed_width else tui.row_width(@runs) }
 
-  // So does the cut at the start.
-  var start = if 1 + tui.row_width(name[first..last + 1]) <= room { first } else { last }
-  needed = 1 + tui.row_width(name[start..last + 1])
-  if needed > room { return name }
-
-  // The stretch runs to the name's end if it can, and otherwise has what's lit in its middle.
-  var spare = if needed + after <= columns { columns - needed - after } else { (room - needed) / 2 }
-  while tui.display_width(name[start - 1].text) <= spare {
-    start -= 1
-    spare -= tui.display_width(name[start].text)
-  }
-
-  [Run { text: "…" }] + name[start..]
+fn Cell.show(self) {
+  width: ui.Length = if @fixed_width is some(columns) { :fixed(columns) } else { :auto }
+  ui.styled_text(@runs, wraps: false, align: @align, width: width)
 }
 
-// A letter is lit together with its accents, since they share a cell.
-fn lit_runs(text: Str, offsets: [Size]) -> List<Run> {
-  var runs = List<Run>(), start = 0
-  for character in unicode.graphemes(text) {
-    end = start + character.size
-    is_lit = offsets.any(offset => start <= offset < end)
-    runs.push(Run { text: character, style: if is_lit { lit } else { plain } })
-    start = end
-  }
+fn label_cell(frame: FrameNumber, lit_offsets: [Size] = []) -> Cell {
+  runs = runs_of(stretch.characters("{label_of(frame)}", lit_offsets))
+  Cell { runs, fixed_width: label_columns }
+}
 
-  runs
+fn landing_cell(landing: FrameNumber) -> Cell {
+  Cell { runs: [Run { text: "from {label_of(landing)}" }] }
+}
+
+// The space keeps the number clear of the scrollbar.
+fn number_cell(number: Size) -> Cell {
+  Cell { runs: [Run { text: "{number} " }], fixed_width: number_columns, align: :right }
+}
+
+fn name_runs(found: Match, columns: Int) -> List<Run> {
+  name = stretch.characters(found.marker.name, found.lit_in_name)
+  start = stretch.start_of(name, columns)
+  if start == 0 { runs_of(name) } else { [Run { text: "…" }] + runs_of(name[start..]) }
+}
+
+fn runs_of(characters: [Character]) -> List<Run> {
+  characters.map(character => Run {
+    text: character.text,
+    style: if character.is_lit { lit } else { unlit },
+  })
 }
