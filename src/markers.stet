@@ -24,8 +24,11 @@ pub data MarkerList {
 
 pub type Bound = start | end
 
-// What a line says, and where it is in the file.
-data Placed { frame: FrameNumber, line_number: Int }
+// A line of the file, without the spaces around it. The first is number 1.
+data Line { text: Str, number: Int }
+
+// A marker, or the frame of a start or an end, with the line that gave it.
+data Placed<T> { value: T, line: Line }
 
 pub type Problem =
   | no_timecode
@@ -37,6 +40,8 @@ pub type Problem =
   | outside(Timeline)
 
 pub data BadLine { line_number: Int, problem: Problem }
+
+fn Line.error(self, problem: Problem) -> BadLine { BadLine { line_number: @number, problem } }
 
 pub fn Problem.message(self) -> Text {
   match self {
@@ -69,46 +74,44 @@ pub fn parse(text: Str) -> MarkerList {
   // `lines` doesn't end a line at a carriage return that stands alone.
   with_line_feeds = text.replace("\r\n", "\n").replace("\r", "\n")
 
-  var markers = List<Marker>(), line_numbers = List<Int>(), has_other_separator = false
-  var bounds = Map<Bound, Placed>()
+  var placed = List<Placed<Marker>>(), bounds = Map<Bound, Placed<FrameNumber>>()
   for index, untrimmed in with_line_feeds.trim_prefix(byte_order_mark).lines() {
-    line = untrimmed.trim()
-    if line.is_empty() or line.starts_with("#") { continue }
+    line = Line { text: untrimmed.trim(), number: index + 1 }
+    if line.text.is_empty() or line.text.starts_with("#") { continue }
 
-    line_number = index + 1
-    if bound_named(first_word(line)) is some(bound) {
-      if bounds.has(bound) { fail BadLine { line_number, problem: :repeated(bound) } }
-      frame = parse_bound(line, bound) catch problem { fail BadLine { line_number, problem } }
-      bounds[bound] = Placed { frame, line_number }
-      continue
+    if bound_named(first_word(line.text)) is some(bound) {
+      if bounds.has(bound) { fail line.error(:repeated(bound)) }
+      frame = parse_bound(line.text, bound) catch problem { fail line.error(problem) }
+      bounds[bound] = Placed { value: frame, line }
+    } else {
+      marker = parse_marker(line.text) catch problem { fail line.error(problem) }
+      placed.push(Placed { value: marker, line })
     }
-
-    marker = parse_line(line) catch problem { fail BadLine { line_number, problem } }
-    markers.push(marker)
-    line_numbers.push(line_number)
-
-    // A full timecode has three separators.
-    if first_word(line).count(":") != 3 { has_other_separator = true }
   }
 
   timeline = timeline_between(bounds.get(:start), bounds.get(:end))
-  if markers.find_where(marker => not timeline.has(marker.frame)) is some(index) {
-    fail BadLine { line_number: line_numbers[index], problem: :outside(timeline) }
+  if placed.first_where(marker => not timeline.has(marker.value.frame)) is some(stray) {
+    fail stray.line.error(:outside(timeline))
   }
 
+  has_only_colons = not placed.is_empty() and placed.all(marker => has_colons_alone(marker.line))
+
+  // Unlike `map`, this loop doesn't copy the names.
+  var markers = List<Marker>()
+  for marker in take placed { markers.push(marker.value) }
+
   markers.sort_by_int(marker => marker.frame)
-  has_only_colons = not markers.is_empty() and not has_other_separator
   MarkerList { markers, timeline, has_bounds: not bounds.is_empty(), has_only_colons }
 }
 
-fn timeline_between(first: Placed?, last: Placed?) -> Timeline {
-  start = first?.frame else whole_day.start
-  end = last else return Timeline { ..whole_day, start }
-  if end.frame < start {
-    fail BadLine { line_number: end.line_number, problem: :ends_before(start) }
-  }
+// A marker's line begins with a full timecode, which has three separators.
+fn has_colons_alone(line: Line) -> Bool { first_word(line.text).count(":") == 3 }
 
-  Timeline { start, end: end.frame }
+fn timeline_between(first: Placed<FrameNumber>?, last: Placed<FrameNumber>?) -> Timeline {
+  start = first?.value else whole_day.start
+  end = last else return Timeline { ..whole_day, start }
+  if end.value < start { fail end.line.error(:ends_before(start)) }
+  Timeline { start, end: end.value }
 }
 
 fn first_word(line: Str) -> Str { line[..line.find_in(blank) else line.size] }
@@ -123,7 +126,7 @@ fn parse_bound(line: Str, bound: Bound) -> FrameNumber {
   frame_labeled(written)
 }
 
-fn parse_line(line: Str) -> Marker {
+fn parse_marker(line: Str) -> Marker {
   // A marker is on the very frame whose label was written, so it's never snapped.
   claim if succeeds {
     loose.spells(line.bytes[..line.find_in(blank) else line.size], timecode.label_of(result.frame))

@@ -54,10 +54,10 @@ table LineEnd | text: Str {
   classic_mac | "\r"
 }
 
-type Line = marker(FrameNumber) | unnamed(FrameNumber) | comment | spaces
+type LineKind = marker(FrameNumber) | unnamed(FrameNumber) | comment | spaces
 
 test "each line counts by itself, however it ends, so no marker or mistake is hidden" (
-  lines: List<(Line, LineEnd)>,
+  lines: List<(LineKind, LineEnd)>,
 ) {
   var text = "", expected = List<Marker>()
   for index, (line, ending) in lines {
