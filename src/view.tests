@@ -20,6 +20,22 @@ test "the screen shows the ranked markers, with their timecodes and frames" {
     """
 }
 
+test "the first jump in README.md goes as it's shown there" {
+  var screen = Screen.new(documentary, (60, 8))
+  expect screen.press("music").text().trim_end() == """
+    ╭ Jump to ─────────────────────────────────────────────────╮
+    │ music                                                    │
+    │ 2 of 18 markers                                          │
+    │ ──────────────────────────────────────────────────────── │
+    │ 00:01:02;03  Music in                             1861   │
+    │ 00:26:12;18  Music out                           47130   │
+    ╰──────────────────────────────────────────────────────────╯
+     Enter jump   Up/Down choose   Ctrl-U clear   Esc cancel
+    """
+  _ = screen.press("\r")
+  expect screen.app.jump == 1861
+}
+
 test "the matched characters are lit" {
   expect lit_lines(frame_after("int")) == ["Int", "Int", "int"]
   expect lit_lines(frame_after("zoe")) == ["Zoe\u{308}"]
