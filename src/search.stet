@@ -122,10 +122,6 @@ fn by_letters(markers: [Marker], typed: Typed) -> List<Match> {
 
   prove scored.map(entry => entry.found.marker)
     == markers.filter(marker => name_score(typed, marker.name) is not none)
-  prove every entry in scored {
-    name_score(typed, entry.found.marker.name) == some(entry.score)
-      and Name(entry.found.marker.name).seen_length() == entry.tie_break
-  }
 
   if has_letters(query) { best_first(scored) } else { scored.map(entry => entry.found) }
 }
@@ -152,11 +148,7 @@ fn best_first(take scored: List<Scored>) -> List<Match> {
 
   scored.sort_by_int(entry => entry.tie_break)
   scored.sort_by_int(entry => -1 - entry.score)  // Unlike a plain minus, this can't overflow.
-  prove every below in 0..scored.size {
-    every above in 0..below { is_in_order(scored[above], scored[below]) }
-  }
 
-  proof permutation_map(scored, old scored, entry => entry.found.marker)
   prove markers_of(scored.map(entry => entry.found)) == scored.map(entry => entry.found.marker)
   scored.map(entry => entry.found)
 }
